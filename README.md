@@ -1,0 +1,3 @@
+# heatstrip
+
+Replays a page-access trace through a simulated memory zone, and draws it. See SPEC.md.

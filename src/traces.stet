@@ -1,0 +1,82 @@
+// Page-access traces, and the text that they're read from.
+
+// A tick is a column of the picture, and PPM readers keep a picture's width in an i32.
+pub const max_ticks = 2_147_483_647
+
+pub type Tick = Int where 0 <= it < max_ticks
+
+// In a Trace, the pages are renumbered 0, 1, 2 and so on, so a page is also its row in the picture.
+pub data Access { tick: Tick, page: Int }
+
+pub type Trace { pub readonly accesses: List<Access>, pub readonly page_count: Size }
+  claim every access in @accesses { 0 <= access.page < @page_count }
+  claim every i in 0..@accesses.size {
+    every j in i..@accesses.size { @accesses[i].tick <= @accesses[j].tick }
+  }
+
+// The accesses may come in any order. Those of one tick keep theirs.
+pub fn Trace.new(take accesses: List<Access>) -> Trace {
+  accesses.sort_by_int(access => access.tick)
+  var numbers = accesses.map(access => access.page)
+  numbers.sort()
+  numbers.dedup()
+  for edit access in accesses {
+    access.page = numbers.partition_point(number => number < access.page)
+  }
+
+  Trace { accesses, page_count: numbers.size }
+}
+
+// The number of ticks up to and including the last access.
+pub fn Trace.length(self) -> Size {
+  last = @accesses.last() else return 0
+  last.tick + 1
+}
+
+// The accesses that are made on this tick, in order.
+pub fn Trace.accesses_at(self, tick: Tick) -> [Access] {
+  @accesses[@count_before(tick)..@count_before(tick + 1)]
+}
+
+fn Trace.count_before(self, tick: Int) -> Size {
+  @accesses.partition_point(access => access.tick < tick)
+}
+
+pub table Problem | message: LogLine {
+  bad_tick        | "expected a tick from 0 to 2147483646"
+  no_pages        | "expected at least one page after the tick"
+  bad_page        | "expected a page number, such as 42 or 0x2a"
+}
+
+pub data InvalidLine { line_number: Int, problem: Problem }
+
+// Each line is a tick and then the pages that are accessed on it. A # starts a comment.
+pub fn parse(text: Str) -> Trace {
+  var accesses = List<Access>()
+  for index, line in text.lines() {
+    parse_line(line, edit accesses) catch problem {
+      fail InvalidLine { line_number: index + 1, problem }
+    }
+  }
+
+  Trace.new(accesses)
+}
+
+fn parse_line(line: Str, edit accesses: List<Access>) {
+  (content, _) = line.cut('#')
+  words = content.words().list()
+  first = words.first() else return
+  tick = parse_tick(first) else fail Problem.bad_tick
+  if words.size == 1 { fail Problem.no_pages }
+  for word in words[1..] {
+    page = parse_page(word) else fail Problem.bad_page
+    accesses.push(Access { tick, page })
+  }
+}
+
+fn parse_tick(word: Str) -> Tick? { Tick.of(try word.parse_digits(10)) }
+
+fn parse_page(word: Str) -> Int? {
+  if word.strip_prefix("0x") is some(digits) { return digits.parse_digits(16) }
+  word.parse_digits(10)
+}
