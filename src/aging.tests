@@ -1,0 +1,30 @@
+test "an idle page rises one generation a pass, up to the oldest" {
+  var table = PageTable.new(3, 2)
+  table.touch(0)
+  table.age()
+  table.touch(1)
+  expect table.pages == [:resident(1), :resident(0), :untouched]
+  table.age()
+  table.age()
+  expect table.pages == [:resident(2), :resident(2), :untouched]
+}
+
+test "an access makes an old or evicted page the youngest" {
+  var table = PageTable.new(2, 3)
+  table.touch(0)
+  table.touch(1)
+  table.age()
+  expect table.evict_oldest() == 0
+  expect table.pages == [:evicted, :resident(1)]
+  table.touch(0)
+  table.touch(1)
+  expect table.pages == [:resident(0), :resident(0)]
+}
+
+test "within a generation, the page that has been idle longest goes first" {
+  var table = PageTable.new(3, 3)
+  for page in [2, 0, 1, 2] { table.touch(page) }
+  expect table.evict_oldest() == 0
+  expect table.evict_oldest() == 1
+  expect table.evict_oldest() == 2
+}
