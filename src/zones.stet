@@ -1,0 +1,92 @@
+// A memory zone with its watermarks and kswapd, one tick at a time.
+import ./aging { Page, PageTable, resident_count }
+import ./traces { Access, Tick }
+
+pub type Positive = Int where it >= 1
+pub type GenerationCount = Int where 2 <= it <= aging.max_generations
+
+// The size and the watermarks are in pages.
+pub data Settings {
+  size: Size,
+  min: Size,
+  low: Size,
+  high: Size,
+  batch: Positive,      // The most that kswapd evicts in a tick.
+  age_every: Positive,  // The ticks from one aging pass to the next.
+  generations: GenerationCount,
+} where min <= low <= high <= size, min < size
+
+// How the zone stands at the end of a tick, and what was evicted during it.
+pub data Column {
+  pages: List<Page>,
+  free: Size,
+  reclaimed: Size = 0,  // By kswapd.
+  stalls: Size = 0,     // Faults that had to evict a page themselves.
+}
+
+// Whether kswapd was awake for any part of the tick. It always evicts something if it is.
+pub fn Column.kswapd_ran(self) -> Bool { @reclaimed > 0 }
+
+pub type Zone {
+  pub readonly settings: Settings,
+  pub readonly table: PageTable,
+  pub readonly free: Size,
+  pub readonly is_kswapd_awake: Bool = false,
+}
+  claim resident_count(@table.pages) + @free == @settings.size
+  claim @free >= @settings.min
+  claim if @is_kswapd_awake { @free < @settings.high }
+  claim @table.oldest == @settings.generations - 1
+
+pub fn Zone.new(settings: Settings, page_count: Size) -> Zone {
+  Zone {
+    settings,
+    table: PageTable.new(page_count, u8(settings.generations - 1)),
+    free: settings.size,
+  }
+}
+
+// Runs one tick: an aging pass if one is due, then the tick's accesses, and then kswapd.
+pub fn Zone.step(edit self, tick: Tick, accesses: [Access]) -> Column {
+  proved require every access in accesses { 0 <= access.page < @table.pages.size }
+
+  if tick % @settings.age_every == 0 { @table.age() }
+  var stalls = 0
+  for access in accesses {
+    if @access(access.page) { stalls += 1 }
+  }
+
+  reclaimed = @run_kswapd()
+  Column { pages: @table.pages, free: @free, reclaimed, stalls }
+}
+
+// Returns true if the access stalled, since it needed a page and only `min` were free.
+fn Zone.access(edit self, page: Size) -> Bool {
+  proved require page < @table.pages.size
+  claim result == ((old @table.pages)[page] is not :resident(_) and old @free == @settings.min)
+
+  is_fault = @table.pages[page] is not :resident(_)
+  must_stall = is_fault and @free == @settings.min
+  if must_stall { _ = @table.evict_oldest() } else if is_fault { @free -= 1 }
+
+  @table.touch(page)
+  must_stall
+}
+
+// Returns the number of pages that kswapd evicted.
+fn Zone.run_kswapd(edit self) -> Size {
+  claim (result > 0) == (old @is_kswapd_awake or old @free < @settings.low)
+  claim @is_kswapd_awake == (result > 0 and @free < @settings.high)
+  claim @free == old @free + result
+  claim if result > 0 { result == min(@settings.batch, @settings.high - old @free) }
+
+  if not @is_kswapd_awake and @free >= @settings.low { return 0 }
+  count = min(@settings.batch, @settings.high - @free)
+  for _ in 0..count {
+    _ = @table.evict_oldest()
+    @free += 1
+  }
+
+  @is_kswapd_awake = @free < @settings.high
+  count
+}

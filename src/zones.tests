@@ -1,0 +1,42 @@
+const small = Settings { size: 8, min: 1, low: 3, high: 6, batch: 1, age_every: 2, generations: 3 }
+
+// Runs a tick for each list of pages.
+fn run(settings: Settings, ticks: [List<Int>]) -> List<Column> {
+  var zone = Zone.new(settings, 10), columns = List<Column>()
+  for tick, pages in ticks {
+    columns.push(zone.step(tick, pages.map(page => Access { tick, page })))
+  }
+
+  columns
+}
+
+test "kswapd wakes below low, not at it, and works on until high" {
+  columns = run(small, [[0, 1, 2, 3, 4], [5], [], [], [], [], [6, 7, 8]])
+  expect columns.map(column => column.free) == [3, 3, 4, 5, 6, 6, 3]
+  expect columns.map(column => column.reclaimed) == [0, 1, 1, 1, 1, 0, 0]
+}
+
+test "kswapd stops at high in the middle of a batch" {
+  columns = run(Settings { ..small, batch: 3 }, [[0, 1, 2, 3, 4, 5], [], []])
+  expect columns.map(column => column.reclaimed) == [3, 1, 0]
+}
+
+test "a fault at min evicts a page itself, and a hit doesn't" {
+  column = run(small, [[0, 1, 2, 3, 4, 5, 6, 0, 7, 8]])[0]
+  expect (column.stalls, column.reclaimed, column.free) == (2, 1, 2)
+  expect column.pages[..5] == [:resident(0), :evicted, :evicted, :evicted, :resident(0)]
+}
+
+test "a page that's accessed on an aging tick ends it youngest" {
+  columns = run(small, [[0, 1], [], [1], [], [], [], []])
+  expect columns.map(column => column.pages[0])
+    == [0, 0, 1, 1, 2, 2, 2].map(generation => Page.resident(u8(generation)))
+  expect columns[2].pages[1] == :resident(0)
+}
+
+test "a zone of one page can be emptied on every tick" {
+  settings = Settings { ..small, size: 1, min: 0, low: 1, high: 1 }
+  column = run(settings, [[0, 1]])[0]
+  expect (column.stalls, column.reclaimed, column.free) == (1, 1, 1)
+  expect column.pages[..2] == [:evicted, :evicted]
+}
