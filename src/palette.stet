@@ -1,0 +1,60 @@
+// The picture's colors.
+import shading { Rgb, black, srgb }
+import ./aging { Page }
+import ./zones { Column, GenerationCount, Settings }
+
+// Red, green and blue, in sRGB.
+pub type Pixel = [u8; 3]
+
+// From the youngest generation to the oldest. Each is darker than the last, so the order can be
+// seen without telling hues apart, and none is dark enough to pass for an eviction.
+const heat = [srgb(0xfff3b0), srgb(0xfcb03c), srgb(0xf0643f), srgb(0xb5367a), srgb(0x4b2a9c)]
+
+const untouched = srgb(0x2b2b2b)
+const quiet_band = srgb(0x16263a)
+const kswapd_near_high = srgb(0x0f8f9e)
+const kswapd_at_min = srgb(0xa8fff2)
+const stalled = srgb(0xff2d3d)
+
+fn pixel_of(color: Rgb) -> Pixel {
+  [red, green, blue, _] = color.opaque().to_packed().le_bytes()
+  [red, green, blue]
+}
+
+// `age` goes from 0 for the youngest generation to 1 for the oldest.
+fn heat_at(age: F32) -> Rgb {
+  position = age * F32(heat.size - 1)
+  below = position.to_int_clamped(0, heat.size - 2)
+  heat[below].mix(heat[below + 1], position - F32(below))
+}
+
+// The pages' colors, worked out once, since converting one to sRGB is slow.
+pub type PageColors { generations: List<Pixel>, untouched: Pixel, evicted: Pixel }
+
+pub fn PageColors.new(count: GenerationCount) -> PageColors {
+  PageColors {
+    generations: List.filled_by(count, at => pixel_of(heat_at(F32(at) / F32(count - 1)))),
+    untouched: pixel_of(untouched),
+    evicted: pixel_of(black),
+  }
+}
+
+pub fn PageColors.pixel(self, page: Page) -> Pixel {
+  match page {
+    :resident(generation) => @generations[generation]
+    :untouched => @untouched
+    :evicted => @evicted
+  }
+}
+
+// The awake band is brighter the fewer pages kswapd found free.
+pub fn kswapd_pixel(column: Column, settings: Settings) -> Pixel {
+  if not column.kswapd_ran() { return pixel_of(quiet_band) }
+  found_free = column.free - column.reclaimed
+  pressure = F32(settings.high - found_free) / F32(settings.high - settings.min)
+  pixel_of(kswapd_near_high.mix(kswapd_at_min, pressure * pressure))
+}
+
+pub fn stall_pixel(column: Column) -> Pixel {
+  pixel_of(if column.stalls > 0 { stalled } else { quiet_band })
+}

@@ -1,0 +1,62 @@
+import ./traces
+
+const settings = Settings {
+  size: 3,
+  min: 0,
+  low: 1,
+  high: 2,
+  batch: 1,
+  age_every: 2,
+  generations: 2,
+}
+
+table letter_for(color: u32) -> Str {
+  0x16263a => "_"  // A quiet band.
+  0xa8fff2 => "K"  // kswapd, with free pages at min.
+  0xff2d3d => "S"  // A stall.
+  0xfff3b0 => "0"
+  0x4b2a9c => "1"
+  0x2b2b2b => "."
+  0x000000 => "#"
+  else     => "k"
+}
+
+// Draws a trace's first 6 ticks, checks the header, and returns the rows with a letter a pixel.
+fn sketch(text: Str, scale: Side, header: Str) -> List<Text> {
+  trace = traces.parse(text)
+  layout = Layout.of(6, trace.page_count, scale) else panic("it's small")
+  var file = List<u8>()
+  draw(strips.replay(trace, settings, 6), settings, layout, piece => file.extend(piece))
+  pixels = file.strip_prefix(header) else panic("the header is wrong")
+  pixels.chunks(6 * scale * 3).map(row => {
+    row.chunks(3).map(p => letter_for(u32(p[0]) * 65_536 + u32(p[1]) * 256 + p[2])).join("")
+  })
+}
+
+test "the bands are above a row for each page" {
+  expect sketch("0 10 20\n3 30 40", 1, "P6\n6 10\n255\n") == [
+    "___Kk_",
+    "___Kk_",
+    "___Kk_",
+    "___Kk_",
+    "___S__",
+    "___S__",
+    "001###",
+    "001###",
+    "...0##",
+    "...011",
+  ]
+}
+
+test "a scale enlarges every cell" {
+  rows = sketch("1 7", 2, "P6\n12 14\n255\n")
+  expect rows == List<Text>.filled(12, "____________") + ["..0011111111", "..0011111111"]
+}
+
+test "a size that a PPM can't have is refused" {
+  expect Layout.of(0, 1, 1) is none
+  expect Layout.of(2_147_483_647, 1, 1) is not none
+  expect Layout.of(1_073_741_824, 1, 2) is none
+  expect Layout.of(1, 2_147_483_642, 1) is none
+  expect Layout.of(Int.max_value(), 1, 2) is none
+}
