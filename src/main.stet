@@ -1,30 +1,88 @@
-// The command: it reads a trace, and says how large its strip would be.
+// The command: it reads a trace, replays it, and saves the picture.
 import cli
 import io
+import ./picture { Layout, Side }
+import ./strips
 import ./traces { Trace }
+import ./zones { GenerationCount, Positive, Settings }
 
-// Checks a page-access trace.
+// Replays a page-access trace through a memory zone, and draws each page's age on each tick.
 data Options {
-  trace: cli.FileOrDash,  // lines of "TICK PAGE...", or - for standard input
+  trace: cli.FileOrDash,             // lines of "TICK PAGE..."
+  out: cli.FileOrDash,               // where to save the PPM
+  size: Size = 64,                   // pages in the zone
+  min: Size = 4,                     // faults evict pages themselves to keep this many free
+  low: Size = 8,                     // kswapd wakes when fewer pages than this are free
+  high: Size = 20,                   // kswapd sleeps when this many pages are free
+  batch: Positive = 2,               // the most pages that kswapd evicts in a tick
+  age_every: Positive = 8,           // ticks from one aging pass to the next
+  generations: GenerationCount = 8,  // generations that a page ages through
+  ticks: Side?,                      // ticks to draw, if not up to the trace's last
+  scale: Side = 1,                   // pixels to a tick and to a page
 }
 
-Options is cli.Cli { trace as "TRACE" }
+Options is cli.Cli { trace as "TRACE", out as "-o --out FILE" }
+
+// The messages give the values, since some of them may be defaults that the user didn't type.
+fn settings_from(options: Options) -> Settings {
+  Options { size, min, low, high, batch, age_every, generations, .. } = options
+  if min > low {
+    fail cli.invalid("heatstrip", "--min {min} is above --low {low}")
+  }
+
+  if low > high {
+    fail cli.invalid("heatstrip", "--low {low} is above --high {high}")
+  }
+
+  if high > size {
+    fail cli.invalid("heatstrip", "--high {high} is above --size {size}")
+  }
+
+  if min == size {
+    fail cli.invalid("heatstrip", "--min {min} leaves no page to use")
+  }
+
+  Settings { size, min, low, high, batch, age_every, generations }
+}
 
 fn read_trace(path: Path?) -> Trace {
   traces.parse(io.reader_or_stdin(path).read_all().utf8_lossy())
 }
 
+type NoAccesses {}
+type NotSaved { error: io.Error }
+
+fn run(options: Options) {
+  settings = settings_from(options)
+  trace_path = options.trace.path()
+  out_path = options.out.path()
+  if trace_path is some(input) and out_path is some(output) and io.is_same_file(input, output) {
+    fail cli.invalid("heatstrip", "--out is the trace")
+  }
+
+  trace = read_trace(trace_path)
+  if trace.page_count == 0 { fail NoAccesses {} }
+  ticks: Int = options.ticks else trace.length()
+  layout = Layout.of(ticks, trace.page_count, options.scale)
+    else fail cli.invalid("heatstrip", "--scale makes the picture too large for a PPM")
+
+  strip = strips.replay(trace, settings, ticks)
+  io.save_or_print(out_path, add => picture.draw(strip, settings, layout, add)) catch error {
+    fail NotSaved { error }
+  }
+}
+
 fn main() -> u8 {
-  options = cli.read<Options>("heatstrip") catch e { return cli.report(e) }
-  trace = read_trace(options.trace.path()) catch e {
+  run(cli.read<Options>("heatstrip")) catch e {
     return match e {
+      cli.Error(error) => cli.report(error)
+      io.Error(error) => io.report(2, "heatstrip: {error}")
       traces.InvalidLine(line) =>
         io.report(1, "heatstrip: line {line.line_number}: {line.problem.message}")
-      io.Error(error) => io.report(2, "heatstrip: {error}")
+      NoAccesses(_) => io.report(1, "heatstrip: the trace has no accesses")
+      NotSaved(failure) => io.report(3, "heatstrip: the picture wasn't saved: {failure.error}")
     }
   }
 
-  if trace.page_count == 0 { return io.report(1, "heatstrip: the trace has no accesses") }
-  Console.print("{trace.length()} ticks, {trace.page_count} pages")
   0
 }

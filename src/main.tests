@@ -1,26 +1,106 @@
 // These tests run the real main on a simulated machine.
-import server/scenarios { CommandResult, run_command }
+import server/scenarios {
+  CommandResult, check_all_or_nothing, read_file, read_file_bytes, run_command,
+}
+
+const sample = "0 1 2 3\n3 1\n"
 
 fn with_tool(scene: fn()) {
-  scenarios.run(main, autostart: false, files: [("in", "0 1 2\n3 1\n")], scene)
+  scenarios.run(main, autostart: false, files: [("in", sample)], scene)
 }
 
 fn refusal(exit_code: u8, message: Str) -> CommandResult {
   CommandResult { exit_code, stderr: "heatstrip: {message}\n" }
 }
 
+// Runs the command, and returns the picture that it saved.
+fn saved_by(arguments: Str, input: Str = "") -> List<u8> {
+  expect run_command("{arguments} -o out", input: input) == CommandResult {}
+  read_file_bytes("out") else panic("nothing was saved")
+}
+
 test "a trace is read from a file or from standard input" with scenarios {
   with_tool(() => {
-    expect run_command("in") == CommandResult { stdout: "4 ticks, 2 pages\n" }
-    expect run_command("-", input: "0 5") == CommandResult { stdout: "1 ticks, 1 pages\n" }
+    file = saved_by("in")
+    expect file.strip_prefix("P6\n4 9\n255\n")?.size == 4 * 9 * 3
+    expect saved_by("-", sample) == file
+  })
+}
+
+test "--ticks cuts a trace short or runs on after it, and --scale enlarges it" with scenarios {
+  with_tool(() => {
+    expect saved_by("in --ticks 2").starts_with("P6\n2 9\n")
+    expect saved_by("in --ticks 50 --scale 2").starts_with("P6\n100 18\n")
+  })
+}
+
+test "each option sets its own part of the zone" with scenarios {
+  text = "0 0 1 2 3 4 5 6 7 8 9 10\n8 11 12 13\n10 14 15\n39 0"
+  settings = Settings { size: 9, min: 1, low: 2, high: 7, batch: 4, age_every: 5, generations: 6 }
+  layout = Layout.of(40, 16, 1) else panic("it's small")
+  var expected = List<u8>()
+  strip = strips.replay(traces.parse(text), settings, 40)
+  picture.draw(strip, settings, layout, piece => expected.extend(piece))
+  with_tool(() => {
+    options = "--size 9 --min 1 --low 2 --high 7 --batch 4 --age-every 5 --generations 6"
+    expect saved_by("- {options}", text) == expected
+  })
+}
+
+test "the largest numbers that the options take are drawn" with scenarios {
+  most = 1 << 56
+  with_tool(() => {
+    _ = saved_by("in --size {most} --min {most - 1} --low {most} --high {most}")
+    _ = saved_by("in --batch {Int.max_value()} --age-every {Int.max_value()} --generations 64")
+  })
+}
+
+table Mistake | arguments: Str               | message: Str {
+  min         | "--min 9"                    | "--min 9 is above --low 8"
+  low         | "--low 21"                   | "--low 21 is above --high 20"
+  high        | "--size 19"                  | "--high 20 is above --size 19"
+  no_room     | "--size 4 --low 4 --high 4"  | "--min 4 leaves no page to use"
+  huge_zone   | "--size 9223372036854775807" | "--size must be at least 0, and not too large"
+  no_batch    | "--batch 0"                  | "--batch must be at least 1"
+  generations | "--generations 1"            | "--generations must be 2 to 64"
+  scale       | "--scale 1000000000"         | "--scale makes the picture too large for a PPM"
+}
+
+test "options that make no sense are refused" with scenarios {
+  with_tool(() => {
+    for mistake in Mistake.all {
+      expect run_command("in -o out {mistake.arguments}")
+        == refusal(2, "{mistake.message} (see --help)")
+    }
+
+    expect read_file_bytes("out") is none
   })
 }
 
 test "a bad trace is refused" with scenarios {
   with_tool(() => {
-    expect run_command("-", input: "0 1\n1 x")
+    expect run_command("- -o out", input: "0 1\n1 x")
       == refusal(1, "line 2: expected a page number, such as 42 or 0x2a")
-    expect run_command("-", input: "# empty") == refusal(1, "the trace has no accesses")
-    expect run_command("x") == refusal(2, "\"x\": no such file or folder")
+    expect run_command("- -o out", input: "# empty") == refusal(1, "the trace has no accesses")
+    expect run_command("x -o out") == refusal(2, "\"x\": no such file or folder")
+    expect read_file_bytes("out") is none
   })
+}
+
+test "the picture never replaces the trace" with scenarios {
+  with_tool(() => {
+    expect run_command("in -o ./in") == refusal(2, "--out is the trace (see --help)")
+    expect read_file("in") == sample
+  })
+}
+
+test "a picture that can't be saved is reported" with scenarios {
+  with_tool(() => {
+    expect run_command("in -o x/out")
+      == refusal(3, "the picture wasn't saved: \"x/out\": no such file or folder")
+  })
+}
+
+test "whatever fails, the picture is saved whole or not at all" with scenarios {
+  with_tool(() => check_all_or_nothing("in -o out"))
 }

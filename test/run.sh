@@ -2,5 +2,33 @@
 # Tries the built program, $PROGRAM. It runs in an empty folder.
 set -eu
 
-printf '0 1 2\n3 1\n' > trace
-test "$("$PROGRAM" trace)" = "4 ticks, 2 pages"
+example="$(dirname "$0")/../examples/server.trace"
+
+# Checks that a file is a whole PPM of this width and height.
+expect_picture() {
+  header="$(printf 'P6\n%s %s\n255' "$2" "$3")"
+  test "$(head -n 3 "$1")" = "$header"
+  test "$(wc -c < "$1")" -eq $((${#header} + 1 + $2 * $3 * 3))
+}
+
+"$PROGRAM" "$example" -o default.ppm
+expect_picture default.ppm 400 126
+
+# A pipe gets the same picture as a file.
+"$PROGRAM" - -o - < "$example" | cmp - default.ppm
+
+# Other watermarks give another picture.
+"$PROGRAM" "$example" --low 24 --high 48 -o wide.ppm
+expect_picture wide.ppm 400 126
+if cmp -s default.ppm wide.ppm; then exit 1; fi
+
+# A million accesses to 2,000 pages over 10,000 ticks, most of which evict a page.
+awk 'BEGIN {
+  for (tick = 0; tick < 10000; tick++) {
+    printf "%d", tick
+    for (i = 0; i < 100; i++) printf " %d", (tick * 100 + i) * 7 % 2000
+    print ""
+  }
+}' > busy.trace
+"$PROGRAM" busy.trace --size 1500 --min 20 --low 100 --high 400 --batch 120 -o busy.ppm
+expect_picture busy.ppm 10000 2006
