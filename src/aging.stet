@@ -53,9 +53,15 @@ pub fn PageTable.touch(edit self, page: Size) {
   @uses.push(page)
 }
 
+// Whether an aging pass would change anything.
+pub fn PageTable.can_age(self) -> Bool {
+  @pages.any(page => page is :resident(generation) and generation < @oldest)
+}
+
 // Makes one aging pass.
 pub fn PageTable.age(edit self) {
   claim @pages.size == old @pages.size and resident_count(@pages) == resident_count(old @pages)
+  claim if not (old self).can_age() { identical(self, old self) }
   claim every p in 0..@pages.size {
     match (old @pages)[p] {
       :resident(was) => @pages[p] is :resident(now) and now == min(was + 1, @oldest)

@@ -105,3 +105,18 @@ test "a replay matches the model for every small set of watermarks" {
     }
   }
 }
+
+// A replay that never skipped would give the right strip too, so this checks that it does skip.
+test "an idle run lasts until an access, an aging pass that matters, or the end" {
+  trace = traces.parse("0 1\n500 1")
+  settings = Settings { size: 4, min: 0, low: 1, high: 2, batch: 1, age_every: 10, generations: 2 }
+  var zone = Zone.new(settings, 1)
+  expect idle_until(trace, zone, 0, 900) == 0
+  _ = zone.step(0, trace.accesses_at(0))
+  expect idle_until(trace, zone, 1, 900) == 10
+  expect idle_until(trace, zone, 10, 900) == 10
+  _ = zone.step(10, [])
+  expect idle_until(trace, zone, 11, 900) == 500
+  expect idle_until(trace, zone, 11, 300) == 300
+  expect idle_until(trace, zone, 501, 900) == 900
+}

@@ -38,6 +38,12 @@ pub fn Trace.accesses_at(self, tick: Tick) -> [Access] {
   @accesses[@count_before(tick)..@count_before(tick + 1)]
 }
 
+// The first tick from this one on that has an access.
+pub fn Trace.next_access(self, tick: Tick) -> Tick? {
+  access = try @accesses.get(@count_before(tick))
+  access.tick
+}
+
 fn Trace.count_before(self, tick: Int) -> Size {
   @accesses.partition_point(access => access.tick < tick)
 }

@@ -46,6 +46,19 @@ pub fn Zone.new(settings: Settings, page_count: Size) -> Zone {
   }
 }
 
+// The column for a tick on which nothing happens.
+pub fn Zone.idle_column(self) -> Column { Column { pages: @table.pages, free: @free } }
+
+// The first tick from this one on that would change the zone without any access.
+pub fn Zone.next_change(self, tick: Tick) -> Int? {
+  if @needs_kswapd() { return tick }
+  if not @table.can_age() { return none }
+  since_pass = tick % @settings.age_every
+  if since_pass == 0 { tick } else { tick - since_pass + @settings.age_every }
+}
+
+fn Zone.needs_kswapd(self) -> Bool { @is_kswapd_awake or @free < @settings.low }
+
 // Runs one tick: an aging pass if one is due, then the tick's accesses, and then kswapd.
 pub fn Zone.step(edit self, tick: Tick, accesses: [Access]) -> Column {
   proved require every access in accesses { 0 <= access.page < @table.pages.size }
@@ -80,7 +93,7 @@ fn Zone.run_kswapd(edit self) -> Size {
   claim @free == old @free + result
   claim if result > 0 { result == min(@settings.batch, @settings.high - old @free) }
 
-  if not @is_kswapd_awake and @free >= @settings.low { return 0 }
+  if not @needs_kswapd() { return 0 }
   count = min(@settings.batch, @settings.high - @free)
   for _ in 0..count {
     _ = @table.evict_oldest()

@@ -32,3 +32,7 @@ awk 'BEGIN {
 }' > busy.trace
 "$PROGRAM" busy.trace --size 1500 --min 20 --low 100 --high 400 --batch 120 -o busy.ppm
 expect_picture busy.ppm 10000 2006
+
+# Five million ticks, nearly all of them idle.
+printf '0 1 2\n4999999 1\n' | "$PROGRAM" - -o idle.ppm
+expect_picture idle.ppm 5000000 8
