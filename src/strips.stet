@@ -19,13 +19,25 @@ pub fn plain_replay(trace: Trace, settings: Settings, ticks: TickCount) -> Strip
 
 // Skips each run of ticks in which nothing happens.
 pub fn replay(trace: Trace, settings: Settings, ticks: TickCount) -> Strip {
-  tested claim same as plain_replay
+  claim same as plain_replay
 
   var zone = Zone.new(settings, trace.page_count), strip = Strip(), tick = 0
   while tick < ticks {
+    invariant 0 <= tick <= ticks
+    invariant identical(zone, plain_replay.after(tick).zone)
+    invariant identical(strip, plain_replay.after(tick).strip)
+
     end = idle_until(trace, zone, tick, ticks)
     if end > tick {
-      strip.grow_by(end - tick, Frozen.of(zone.idle_column()))
+      column = Frozen.of(zone.idle_column())
+
+      // On each skipped tick, the plain run leaves the zone alone and adds this same column.
+      prove every i in tick..end + 1 { identical(plain_replay.after(i).zone, zone) }
+      prove every i in tick..end + 1 {
+        identical(plain_replay.after(i).strip, extended(strip, column, i - tick))
+      }
+
+      strip.grow_by(end - tick, column)
       tick = end
     } else {
       strip.push(Frozen.of(zone.step(tick, trace.accesses_at(tick))))
@@ -36,8 +48,21 @@ pub fn replay(trace: Trace, settings: Settings, ticks: TickCount) -> Strip {
   strip
 }
 
+// The strip with `count` more copies of a column.
+spec fn extended(strip: [Frozen<Column>], column: Frozen<Column>, count: Int) -> [Frozen<Column>] {
+  claim result.size == strip.size + max(count, 0)
+  claim every i in 0..result.size {
+    identical(result[i], if i < strip.size { strip[i] } else { column })
+  }
+
+  if count <= 0 { strip } else { extended(strip, column, count - 1) + [column] }
+}
+
 // The first tick from `tick` on in which something happens, or `ticks` if that's sooner.
 fn idle_until(trace: Trace, zone: Zone, tick: Tick, ticks: TickCount) -> Int {
+  claim result <= ticks
+  claim every i in tick..result { zone.rests_on(i) and trace.accesses_at(i).is_empty() }
+
   next_access: Int = trace.next_access(tick) else ticks
   min(min(next_access, zone.next_change(tick) else ticks), ticks)
 }

@@ -35,11 +35,21 @@ pub fn Trace.length(self) -> Size {
 
 // The accesses that are made on this tick, in order.
 pub fn Trace.accesses_at(self, tick: Tick) -> [Access] {
+  claim every access in result { access.tick == tick and @accesses.has(access) }
+  claim every access in @accesses {
+    if access.tick == tick { result.has(access) }
+  }
+
   @accesses[@count_before(tick)..@count_before(tick + 1)]
 }
 
 // The first tick from this one on that has an access.
 pub fn Trace.next_access(self, tick: Tick) -> Tick? {
+  claim if result is some(next) { next >= tick }
+  claim every access in @accesses {
+    if access.tick >= tick { result is some(next) and next <= access.tick }
+  }
+
   access = try @accesses.get(@count_before(tick))
   access.tick
 }

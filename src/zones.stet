@@ -59,9 +59,17 @@ pub fn Zone.next_change(self, tick: Tick) -> Int? {
 
 fn Zone.needs_kswapd(self) -> Bool { @is_kswapd_awake or @free < @settings.low }
 
+// Whether a tick with no accesses leaves the zone as it is.
+pub spec fn Zone.rests_on(self, tick: Int) -> Bool {
+  not @needs_kswapd() and (tick % @settings.age_every != 0 or not @table.can_age())
+}
+
 // Runs one tick: an aging pass if one is due, then the tick's accesses, and then kswapd.
 pub fn Zone.step(edit self, tick: Tick, accesses: [Access]) -> Column {
-  proved require every access in accesses { 0 <= access.page < @table.pages.size }
+  require every access in accesses { 0 <= access.page < @table.pages.size }
+  claim if accesses.is_empty() and (old self).rests_on(tick) {
+    identical(self, old self) and identical(result, @idle_column())
+  }
 
   if tick % @settings.age_every == 0 { @table.age() }
   var stalls = 0
