@@ -1,4 +1,6 @@
 // Replays a whole trace through a zone.
+import ./aging { Page }
+import ./rules
 import ./traces { Tick, Trace }
 import ./zones { Column, Settings, Zone }
 
@@ -9,8 +11,24 @@ pub type TickCount = Int where 0 <= it <= traces.max_ticks
 
 // Steps through every tick. This defines the strip, and the program runs `replay` in its place.
 pub fn plain_replay(trace: Trace, settings: Settings, ticks: TickCount) -> Strip {
+  claim result.size == ticks
+  claim every tick in 0..ticks { rules.hold_on(tick, result, trace, settings) }
+
   var zone = Zone.new(settings, trace.page_count), strip = Strip()
   for tick in 0..ticks {
+    invariant strip.size == tick and zone.settings == settings
+    invariant zone.table.pages.size == trace.page_count
+    invariant zone.is_kswapd_awake
+      == (tick > 0 and rules.stays_awake(strip[tick - 1].value, settings))
+    invariant zone.table.pages
+      == if tick > 0 {
+        strip[tick - 1].pages
+      } else {
+        List.filled(trace.page_count, Page.untouched)
+      }
+
+    invariant every done in 0..tick { rules.hold_on(done, strip, trace, settings) }
+
     strip.push(Frozen.of(zone.step(tick, trace.accesses_at(tick))))
   }
 

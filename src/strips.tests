@@ -1,5 +1,4 @@
 import sim
-import ./aging { Page }
 import ./traces { Access }
 
 // A slow, obvious zone that's written from the rules, and shares no code with the real one.

@@ -1,5 +1,6 @@
 // A memory zone with its watermarks and kswapd, one tick at a time.
 import ./aging { Page, PageTable, resident_count }
+import ./rules
 import ./traces { Access, Tick }
 
 pub type Positive = Int where it >= 1
@@ -67,13 +68,21 @@ pub spec fn Zone.rests_on(self, tick: Int) -> Bool {
 // Runs one tick: an aging pass if one is due, then the tick's accesses, and then kswapd.
 pub fn Zone.step(edit self, tick: Tick, accesses: [Access]) -> Column {
   require every access in accesses { 0 <= access.page < @table.pages.size }
+  claim @settings == old @settings and result.pages == @table.pages
+  claim rules.is_balanced(result, @settings)
+  claim rules.obeys_watermarks(old @is_kswapd_awake, result, @settings)
+  claim @is_kswapd_awake == rules.stays_awake(result, @settings)
+  claim rules.ages_in_order(old @table.pages, result.pages, tick, accesses, @settings)
   claim if accesses.is_empty() and (old self).rests_on(tick) {
     identical(self, old self) and identical(result, @idle_column())
   }
 
   if tick % @settings.age_every == 0 { @table.age() }
   var stalls = 0
-  for access in accesses {
+  for at, access in accesses {
+    invariant stalls == 0 or @free == @settings.min
+    invariant rules.ages_in_order(old @table.pages, @table.pages, tick, accesses[..at], @settings)
+
     if @access(access.page) { stalls += 1 }
   }
 
@@ -85,6 +94,11 @@ pub fn Zone.step(edit self, tick: Tick, accesses: [Access]) -> Column {
 fn Zone.access(edit self, page: Size) -> Bool {
   proved require page < @table.pages.size
   claim result == ((old @table.pages)[page] is not :resident(_) and old @free == @settings.min)
+
+  // Any other access evicts nothing.
+  claim if not result {
+    @table.pages == (old @table.pages).with_item_at(page, :resident(0))
+  }
 
   is_fault = @table.pages[page] is not :resident(_)
   must_stall = is_fault and @free == @settings.min

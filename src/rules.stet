@@ -1,0 +1,76 @@
+// The spec's rules, as statements about a strip and its columns. Only claims use them.
+import ./aging { Page }
+import ./traces { Access, Tick, Trace }
+import ./zones { Column, Settings }
+
+// Every rule holds on this tick. Before the first, kswapd is asleep and no page has been touched.
+pub spec fn hold_on(tick: Tick, strip: [Frozen<Column>], trace: Trace, settings: Settings) -> Bool {
+  column = strip[tick].value
+  was_awake = tick > 0 and stays_awake(strip[tick - 1].value, settings)
+  before = if tick > 0 {
+    strip[tick - 1].pages
+  } else {
+    List.filled(trace.page_count, Page.untouched)
+  }
+
+  is_balanced(column, settings)
+    and obeys_watermarks(was_awake, column, settings)
+    and ages_in_order(before, column.pages, tick, trace.accesses_at(tick), settings)
+}
+
+// Resident pages plus free pages equal the zone's size, and at least `min` are free.
+pub spec fn is_balanced(column: Column, settings: Settings) -> Bool {
+  column.pages.count(page => page is :resident(_)) + column.free == settings.size
+    and column.free - column.reclaimed >= settings.min
+}
+
+// kswapd goes back to sleep only when free pages reach `high`.
+pub spec fn stays_awake(column: Column, settings: Settings) -> Bool {
+  column.reclaimed > 0 and column.free < settings.high
+}
+
+// kswapd works just when it was already awake or finds fewer than `low` pages free. It then evicts
+// a whole batch, or what it takes to reach `high`. A fault only stalls at `min`.
+pub spec fn obeys_watermarks(was_awake: Bool, column: Column, settings: Settings) -> Bool {
+  found_free = column.free - column.reclaimed
+  must_work = was_awake or found_free < settings.low
+  (column.reclaimed > 0) == must_work
+    and (not must_work or column.reclaimed == min(settings.batch, settings.high - found_free))
+    and (column.stalls == 0 or found_free == settings.min)
+}
+
+// A page's generation after a tick, unless it's evicted. It has none if it isn't in memory at all.
+pub spec fn generation_due(
+  before: [Page],
+  page: Int,
+  tick: Int,
+  accesses: [Access],
+  settings: Settings,
+) -> Int? {
+  if any access in accesses { access.page == page } { return 0 }
+  some(:resident(was)) = before.get(page) else return none
+  if tick % settings.age_every == 0 { min(was + 1, settings.generations - 1) } else { Int(was) }
+}
+
+// Each page has the generation that it's due, or else was evicted while no older page stayed.
+pub spec fn ages_in_order(
+  before: [Page],
+  after: [Page],
+  tick: Int,
+  accesses: [Access],
+  settings: Settings,
+) -> Bool {
+  after.size == before.size and every page in 0..after.size {
+    if generation_due(before, page, tick, accesses, settings) is some(due) {
+      match after[page] {
+        :resident(now) => now == due
+        :evicted => every other in after {
+          if other is :resident(kept) { kept <= due }
+        }
+        :untouched => false
+      }
+    } else {
+      after[page] == before[page]
+    }
+  }
+}
