@@ -1,4 +1,6 @@
 // The command: it reads a trace, replays it, and saves the picture.
+must only panic explicitly
+
 import cli
 import io
 import ./picture { Layout, Side }

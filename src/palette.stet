@@ -41,7 +41,7 @@ pub fn PageColors.new(count: GenerationCount) -> PageColors {
 
 pub fn PageColors.pixel(self, page: Page) -> Pixel {
   match page {
-    :resident(generation) => @generations[generation]
+    :resident(generation) => @generations.get(generation) else panic("no page outlives the ramp")
     :untouched => @untouched
     :evicted => @evicted
   }

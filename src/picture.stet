@@ -29,7 +29,9 @@ pub fn draw<E>(strip: Strip, settings: Settings, layout: Layout, add: fn([u8]) f
   draw_rows(strip, layout.scale, stall_rows, add, column => palette.stall_pixel(column))
   colors = PageColors.new(settings.generations)
   for page in 0..layout.page_count {
-    draw_rows(strip, layout.scale, 1, add, column => colors.pixel(column.pages[page]))
+    draw_rows(strip, layout.scale, 1, add, column => {
+      colors.pixel(column.pages.get(page) else panic("every column has every page"))
+    })
   }
 }
 

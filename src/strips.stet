@@ -13,6 +13,7 @@ pub type TickCount = Int where 0 <= it <= traces.max_ticks
 pub fn plain_replay(trace: Trace, settings: Settings, ticks: TickCount) -> Strip {
   claim result.size == ticks
   claim every tick in 0..ticks { rules.hold_on(tick, result, trace, settings) }
+  claim terminates
 
   var zone = Zone.new(settings, trace.page_count), strip = Strip()
   for tick in 0..ticks {
@@ -38,10 +39,11 @@ pub fn plain_replay(trace: Trace, settings: Settings, ticks: TickCount) -> Strip
 // Skips each run of ticks in which nothing happens.
 pub fn replay(trace: Trace, settings: Settings, ticks: TickCount) -> Strip {
   claim same as plain_replay
+  claim result.size == ticks
 
   var zone = Zone.new(settings, trace.page_count), strip = Strip(), tick = 0
   while tick < ticks {
-    invariant 0 <= tick <= ticks
+    invariant 0 <= tick <= ticks and strip.size == tick
     invariant identical(zone, plain_replay.after(tick).zone)
     invariant identical(strip, plain_replay.after(tick).strip)
 
