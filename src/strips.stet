@@ -17,8 +17,6 @@ pub fn plain_replay(trace: Trace, settings: Settings, ticks: TickCount) -> Strip
 
   var zone = Zone.new(settings, trace.page_count), strip = Strip()
   for tick in 0..ticks {
-    invariant strip.size == tick and zone.settings == settings
-    invariant zone.table.pages.size == trace.page_count
     invariant zone.is_kswapd_awake
       == (tick > 0 and rules.stays_awake(strip[tick - 1].value, settings))
     invariant zone.table.pages

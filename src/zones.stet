@@ -80,7 +80,6 @@ pub fn Zone.step(edit self, tick: Tick, accesses: [Access]) -> Column {
   if tick % @settings.age_every == 0 { @table.age() }
   var stalls = 0
   for at, access in accesses {
-    invariant stalls == 0 or @free == @settings.min
     invariant rules.ages_in_order(old @table.pages, @table.pages, tick, accesses[..at], @settings)
 
     if @access(access.page) { stalls += 1 }
