@@ -10,11 +10,14 @@ pub type Pixel = [u8; 3]
 // seen without telling hues apart, and none is dark enough to pass for an eviction.
 const heat = [srgb(0xfff3b0), srgb(0xfcb03c), srgb(0xf0643f), srgb(0xb5367a), srgb(0x4b2a9c)]
 
-const untouched = srgb(0x2b2b2b)
-const quiet_band = srgb(0x16263a)
 const kswapd_near_high = srgb(0x0f8f9e)
 const kswapd_at_min = srgb(0xa8fff2)
-const stalled = srgb(0xff2d3d)
+
+// These are converted at build time, since converting a color to sRGB is slow.
+const untouched = pixel_of(srgb(0x2b2b2b))
+const evicted = pixel_of(black)
+const quiet_band = pixel_of(srgb(0x16263a))
+const stalled = pixel_of(srgb(0xff2d3d))
 
 fn pixel_of(color: Rgb) -> Pixel {
   [red, green, blue, _] = color.opaque().to_packed().le_bytes()
@@ -28,33 +31,31 @@ fn heat_at(age: F32) -> Rgb {
   heat[below].mix(heat[below + 1], position - F32(below))
 }
 
-// The pages' colors, worked out once, since converting one to sRGB is slow.
-pub type PageColors { generations: List<Pixel>, untouched: Pixel, evicted: Pixel }
+// The generations' colors, worked out once for a picture.
+pub type PageColors { generations: List<Pixel> }
 
 pub fn PageColors.new(count: GenerationCount) -> PageColors {
   PageColors {
     generations: List.filled_by(count, at => pixel_of(heat_at(F32(at) / F32(count - 1)))),
-    untouched: pixel_of(untouched),
-    evicted: pixel_of(black),
   }
 }
 
 pub fn PageColors.pixel(self, page: Page) -> Pixel {
   match page {
     :resident(generation) => @generations.get(generation) else panic("no page outlives the ramp")
-    :untouched => @untouched
-    :evicted => @evicted
+    :untouched => untouched
+    :evicted => evicted
   }
 }
 
 // The awake band is brighter the fewer pages kswapd found free.
 pub fn kswapd_pixel(column: Column, settings: Settings) -> Pixel {
-  if not column.kswapd_ran() { return pixel_of(quiet_band) }
+  if not column.kswapd_ran() { return quiet_band }
   found_free = column.free - column.reclaimed
   pressure = F32(settings.high - found_free) / F32(settings.high - settings.min)
   pixel_of(kswapd_near_high.mix(kswapd_at_min, pressure * pressure))
 }
 
 pub fn stall_pixel(column: Column) -> Pixel {
-  pixel_of(if column.stalls > 0 { stalled } else { quiet_band })
+  if column.stalls > 0 { stalled } else { quiet_band }
 }
