@@ -16,3 +16,17 @@
 4. No page is evicted while an older one stays.
 5. Free pages never fall below `min`, and nothing is evicted that a watermark didn't call for.
 6. Skipping ticks in which nothing happens gives the same strip as stepping through them.
+
+## Other rules
+- The watermarks need `min <= low <= high <= size`, and `min < size`. If `low` equals `min`, kswapd
+  never wakes, and faults do all the evicting.
+- The zone starts empty. Aging passes fall on the multiples of `--age-every`.
+- kswapd looks at free pages once a tick, after the accesses. It starts evicting on the tick that it
+  wakes, and the band covers that tick and the one on which it reaches `high`.
+- A column shows the end of its tick. So a page that's accessed and evicted in one tick is black.
+- Accesses on the same tick are made in the order that they're written.
+- The bands take the top 6 rows of cells: 4 for kswapd and 2 for stalls.
+- A page keeps its row even if `--ticks` ends the picture before its first access.
+- A trace with no accesses is refused, and so is an `--out` that names the trace's file.
+- A picture can be at most 2,147,483,647 pixels wide or high, which is what PPM readers accept.
+- A file is saved whole or not at all.

@@ -1,3 +1,70 @@
 # heatstrip
 
-Replays a page-access trace through a simulated memory zone, and draws it. See SPEC.md.
+Watch memory reclaim happen. heatstrip replays a page-access trace through a simulated memory zone,
+and saves a PPM with a column for each tick and a row for each page.
+
+    stet build -o tmp/heatstrip
+    tmp/heatstrip examples/server.trace --scale 3 -o tmp/default.ppm
+    tmp/heatstrip examples/server.trace --scale 3 --low 24 --high 48 -o tmp/wide.ppm
+
+Compare the two. With higher watermarks that are further apart, kswapd wakes sooner and works in
+longer bursts, and far fewer faults stall.
+
+## Reading the picture
+
+| Where | Color | Meaning |
+|-|-|-|
+| Top band | teal | kswapd is awake. It's brighter as free pages near `min`. |
+| Thin band below it | red | A fault stalled: only `min` pages were free, so it evicted one itself. |
+| A page's row | cream, orange, pink, violet | Its generation, from the youngest to the oldest. |
+| | black | It was evicted. |
+| | dark gray | It hasn't been accessed yet. |
+
+Each page that the trace names gets a row, with the lowest number at the top.
+
+## Traces
+
+Each line is a tick, and then the pages that are accessed on it, in decimal or as `0x2a`. Lines may
+be in any order, and `#` starts a comment. `-` reads the trace from standard input:
+
+    printf '0 1 2 3\n4 4 5  # two more\n9 1\n' |
+      tmp/heatstrip - --size 6 --min 1 --low 2 --high 4 --ticks 40 --scale 16 -o tmp/small.ppm
+
+Count ticks from 0, and don't use timestamps: every tick is drawn, at 3 bytes a pixel.
+
+## The zone
+
+On each tick, resident pages age if a pass is due, then the accesses are made, and then kswapd
+runs. An eviction takes the page of the oldest generation that has been idle longest.
+
+| Option | Default | |
+|-|-|-|
+| `--size` | 64 | Pages in the zone. |
+| `--min` | 4 | Faults evict pages themselves to keep this many free. |
+| `--low` | 8 | kswapd wakes when fewer than this are free. |
+| `--high` | 20 | kswapd sleeps when this many are free. |
+| `--batch` | 2 | The most pages that kswapd evicts in a tick. |
+| `--age-every` | 8 | Ticks from one aging pass to the next. |
+| `--generations` | 8 | From 2 to 64. |
+| `--ticks` | up to the last access | Ticks to draw. |
+| `--scale` | 1 | Pixels to a tick and to a page. |
+| `-o`, `--out` | | Where to save the picture, or `-` for standard output. |
+
+The exit code is 1 for a mistake in the trace, 2 for a bad option or a trace that can't be read,
+and 3 if the picture can't be saved.
+
+## What's proved
+
+These hold on every tick of the simulation, for any trace and any settings (src/rules.stet):
+- kswapd wakes when free pages fall below `low`, and sleeps only when they reach `high`. While it's
+  awake it evicts a whole batch, or just what it takes to reach `high`.
+- Resident pages plus free pages equal the zone's size.
+- At least `min` pages are free. A fault evicts a page only when just `min` are.
+- An accessed page becomes the youngest generation. An idle page rises by one on an aging pass, up
+  to the oldest, and otherwise stays as it is. The only other thing that happens to either is
+  eviction, and no page is evicted while an older one stays.
+- Skipping idle ticks gives the same columns as stepping through them (src/strips.stet).
+
+Reading the trace and the options, the order of eviction within a generation, and turning columns
+into colors and a PPM are only tested. The tests also compare the simulation with a separate, simple
+model. Drawing checks at run time that each cell has a page and a color.
