@@ -1,4 +1,6 @@
 // The spec's rules, as statements about a strip and its columns. Only claims use them.
+part rule_lemmas
+
 import ./aging { Page }
 import ./traces { Access, Tick, Trace }
 import ./zones { Column, Settings }
@@ -14,8 +16,17 @@ pub spec fn hold_on(tick: Tick, strip: [Frozen<Column>], trace: Trace, settings:
   }
 
   is_balanced(column, settings)
+    and spares_pages(column.pages, column.free, settings)
     and obeys_watermarks(was_awake, column, settings)
+    and evicts_only_when_due(before, column, trace.accesses_at(tick), settings)
     and ages_in_order(before, column.pages, tick, trace.accesses_at(tick), settings)
+}
+
+// The harm that reclaim mustn't do: it takes no page while memory is plentiful, and none at all if
+// the whole trace fits in the zone with `low` pages to spare.
+pub spec fn spares_pages(pages: [Page], free: Int, settings: Settings) -> Bool {
+  is_plentiful = free > settings.high or pages.size <= settings.size - settings.low
+  not is_plentiful or every page in pages { page is not :evicted }
 }
 
 // Resident pages plus free pages equal the zone's size, and at least `min` are free.
@@ -37,6 +48,37 @@ pub spec fn obeys_watermarks(was_awake: Bool, column: Column, settings: Settings
   (column.reclaimed > 0) == must_work
     and (not must_work or column.reclaimed == min(settings.batch, settings.high - found_free))
     and (column.stalls == 0 or found_free == settings.min)
+}
+
+// Whether a page would be in memory after a tick's accesses, if nothing were evicted.
+pub spec fn is_wanted(before: [Page], accesses: [Access], page: Int) -> Bool {
+  before.get(page) is some(:resident(_)) or any access in accesses { access.page == page }
+}
+
+pub spec fn wanted_count(before: [Page], accesses: [Access]) -> Int {
+  range_list(0, before.size).count(page => is_wanted(before, accesses, page))
+}
+
+// The pages that were in memory at some point in a tick, and aren't at its end.
+pub spec fn lost_count(before: [Page], after: [Page], accesses: [Access]) -> Int {
+  range_list(0, before.size).count(page => {
+    is_wanted(before, accesses, page) and after.get(page) is not some(:resident(_))
+  })
+}
+
+// A tick loses the pages that kswapd reclaims, and those that don't fit above `min`, and no others.
+// Faults stall just when some don't fit. There may be more stalls than such pages, since a page can
+// be evicted and faulted back in on the same tick.
+pub spec fn evicts_only_when_due(
+  before: [Page],
+  column: Column,
+  accesses: [Access],
+  settings: Settings,
+) -> Bool {
+  excess = max(wanted_count(before, accesses) - (settings.size - settings.min), 0)
+  lost_count(before, column.pages, accesses) == column.reclaimed + excess
+    and (column.stalls > 0) == (excess > 0)
+    and excess <= column.stalls <= accesses.size
 }
 
 // A page's generation after a tick, unless it's evicted. It has none if it isn't in memory at all.

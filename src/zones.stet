@@ -37,6 +37,8 @@ pub type Zone {
   claim resident_count(@table.pages) + @free == @settings.size
   claim @free >= @settings.min
   claim if @is_kswapd_awake { @free < @settings.high }
+  claim if @is_kswapd_awake { @table.pages.size > @settings.size - @settings.low }
+  claim rules.spares_pages(@table.pages, @free, @settings)
   claim @table.oldest == @settings.generations - 1
 
 pub fn Zone.new(settings: Settings, page_count: Size) -> Zone {
@@ -69,9 +71,10 @@ pub spec fn Zone.rests_on(self, tick: Int) -> Bool {
 pub fn Zone.step(edit self, tick: Tick, accesses: [Access]) -> Column {
   require every access in accesses { 0 <= access.page < @table.pages.size }
   claim @settings == old @settings and result.pages == @table.pages
-  claim rules.is_balanced(result, @settings)
+  claim rules.is_balanced(result, @settings) and result.free == @free
   claim rules.obeys_watermarks(old @is_kswapd_awake, result, @settings)
   claim @is_kswapd_awake == rules.stays_awake(result, @settings)
+  claim rules.evicts_only_when_due(old @table.pages, result, accesses, @settings)
   claim rules.ages_in_order(old @table.pages, result.pages, tick, accesses, @settings)
   claim if accesses.is_empty() and (old self).rests_on(tick) {
     identical(self, old self) and identical(result, @idle_column())
@@ -79,13 +82,26 @@ pub fn Zone.step(edit self, tick: Tick, accesses: [Access]) -> Column {
 
   if tick % @settings.age_every == 0 { @table.age() }
   var stalls = 0
+  spec room = @settings.size - @settings.min
+  proof rules.wanted_at_first(old @table.pages, accesses[..0])
   for at, access in accesses {
     invariant rules.ages_in_order(old @table.pages, @table.pages, tick, accesses[..at], @settings)
+    invariant 0 <= stalls <= at
+    invariant resident_count(@table.pages)
+      == min(rules.wanted_count(old @table.pages, accesses[..at]), room)
+    invariant (stalls > 0) == (rules.wanted_count(old @table.pages, accesses[..at]) > room)
+    invariant stalls >= rules.wanted_count(old @table.pages, accesses[..at]) - room
+    invariant stalls > 0 or every page in 0..@table.pages.size {
+      (@table.pages[page] is :resident(_))
+        == rules.is_wanted(old @table.pages, accesses[..at], page)
+    }
 
+    proof rules.wanted_after(old @table.pages, accesses, at)
     if @access(access.page) { stalls += 1 }
   }
 
   reclaimed = @run_kswapd()
+  proof rules.kept_or_lost(old @table.pages, @table.pages, accesses)
   Column { pages: @table.pages, free: @free, reclaimed, stalls }
 }
 

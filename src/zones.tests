@@ -27,6 +27,13 @@ test "a fault at min evicts a page itself, and a hit doesn't" {
   expect column.pages[..5] == [:resident(0), :evicted, :evicted, :evicted, :resident(0)]
 }
 
+test "a page that's evicted and faulted back in on one tick stalls twice, and one page is lost" {
+  settings = Settings { ..small, size: 3, low: 1, high: 2 }
+  column = run(settings, [[0, 1], [2, 0]])[1]
+  expect (column.stalls, column.reclaimed, column.free) == (2, 0, 1)
+  expect column.pages[..3] == [:resident(0), :evicted, :resident(0)]
+}
+
 test "a page that's accessed on an aging tick ends it youngest" {
   columns = run(small, [[0, 1], [], [1], [], [], [], []])
   expect columns.map(column => column.pages[0])

@@ -1,0 +1,34 @@
+// Facts about the rules that the proof of a tick needs.
+part of rules
+
+// With no accesses, the pages that are wanted are the resident ones.
+pub proof fn wanted_at_first(before: [Page], accesses: [Access]) {
+  require accesses.is_empty()
+  claim wanted_count(before, accesses) == before.count(page => page is :resident(_))
+}
+
+// One more access adds its page to those that are wanted, unless it's among them.
+pub proof fn wanted_after(before: [Page], accesses: [Access], at: Int) {
+  require 0 <= at < accesses.size and 0 <= accesses[at].page < before.size
+  claim wanted_count(before, accesses[..at + 1])
+    == wanted_count(before, accesses[..at])
+      + Int(not is_wanted(before, accesses[..at], accesses[at].page))
+
+  count_differs_at(
+    range_list(0, before.size),
+    accesses[at].page,
+    page => is_wanted(before, accesses[..at + 1], page),
+    page => is_wanted(before, accesses[..at], page),
+  )
+}
+
+// Each page that's wanted is either kept or lost.
+pub proof fn kept_or_lost(before: [Page], after: [Page], accesses: [Access]) {
+  require after.size == before.size
+  require every page in 0..after.size {
+    if after[page] is :resident(_) { is_wanted(before, accesses, page) }
+  }
+
+  claim lost_count(before, after, accesses) + after.count(page => page is :resident(_))
+    == wanted_count(before, accesses)
+}
