@@ -1,91 +1,20 @@
+import random
 import sim
 import ./traces { Access }
+import ./model { any_accesses, any_settings }
 
-// A slow, obvious zone that's written from the rules, and shares no code with the real one.
-type Model {
-  settings: Settings,
-  resident: List<(Int, Int)> = [],  // Pages and their generations, in order of last use.
-  seen: Set<Int> = Set(),
-  is_awake: Bool = false,
-}
-
-fn Model.free(self) -> Int { @settings.size - @resident.size }
-
-fn Model.evict(edit self) {
-  oldest = @resident.map(entry => entry.1).max() else panic("nothing is resident")
-  at = @resident.find_where(entry => entry.1 == oldest) else panic("it was just found")
-  _ = @resident.remove(at)
-}
-
-fn Model.step(edit self, tick: Int, accesses: [Access], page_count: Int) -> Column {
-  if tick % @settings.age_every == 0 {
-    for edit entry in @resident { entry.1 = min(entry.1 + 1, @settings.generations - 1) }
-  }
-
-  var stalls = 0, reclaimed = 0
-  for access in accesses.filter(each => each.tick == tick) {
-    @resident.retain(entry => entry.0 != access.page)
-    if @free() - 1 < @settings.min {
-      @evict()
-      stalls += 1
-    }
-
-    @resident.push((access.page, 0))
-    @seen.add(access.page)
-  }
-
-  if @free() < @settings.low { @is_awake = true }
-  while @is_awake and reclaimed < @settings.batch {
-    @evict()
-    reclaimed += 1
-    if @free() >= @settings.high { @is_awake = false }
-  }
-
-  var pages = List.filled(page_count, Page.untouched)
-  for page in @seen { pages[page] = :evicted }
-  for (page, generation) in @resident { pages[page] = :resident(u8(generation)) }
-  Column { pages, free: @free(), reclaimed, stalls }
-}
-
-fn expect_same_as_model(trace: Trace, settings: Settings, ticks: TickCount) {
-  strip = replay(trace, settings, ticks)
+fn expect_same_as_model(accesses: [Access], settings: Settings, ticks: TickCount) {
+  strip = replay(Trace.new(accesses), settings, ticks)
   expect strip.size == ticks
-  var model = Model { settings }
-  for tick in 0..ticks {
-    expect strip[tick].value == model.step(tick, trace.accesses, trace.page_count)
+  for tick, column in model.columns(accesses, settings, ticks) {
+    expect strip[tick].value == column
   }
-}
-
-// The watermarks are often equal, and high is sometimes the whole zone.
-fn any_settings() -> Settings {
-  least = Sim.below(3)
-  low = least + Sim.below(3)
-  high = low + Sim.below(5)
-  Settings {
-    size: max(high, least + 1) + Sim.below(6),
-    min: least,
-    low,
-    high,
-    batch: 1 + Sim.below(3),
-    age_every: 1 + Sim.below(7),
-    generations: 2 + Sim.below(4),
-  }
-}
-
-// Bursts of accesses, with short and long gaps between them.
-fn any_trace(bursts: Int) -> Trace {
-  var accesses = List<Access>(), tick = 0
-  for _ in 0..bursts {
-    tick += sim.one_of([0, 1, 1, 2, 5, 31])
-    for _ in 0..=Sim.below(5) { accesses.push(Access { tick, page: Sim.below(16) }) }
-  }
-
-  Trace.new(accesses)
 }
 
 test "a replay matches the model, whether it ends before the trace or after" (bursts: u8) {
-  trace = any_trace(bursts % 32)
-  expect_same_as_model(trace, any_settings(), max(trace.length() + Sim.below(40) - 10, 0))
+  accesses = any_accesses(bursts % 32)
+  length = Trace.new(accesses).length()
+  expect_same_as_model(accesses, any_settings(), max(length + Sim.below(40) - 10, 0))
 }
 
 test "a replay matches the model for every small set of watermarks" {
@@ -95,7 +24,7 @@ test "a replay matches the model for every small set of watermarks" {
       for low in 0..=high {
         for least in 0..=min(low, size - 1) {
           expect_same_as_model(
-            trace,
+            trace.accesses,
             Settings { size, min: least, low, high, batch: 1, age_every: 3, generations: 3 },
             40,
           )
@@ -103,6 +32,35 @@ test "a replay matches the model for every small set of watermarks" {
       }
     }
   }
+}
+
+// Generated zones are small. This one has hundreds of pages, large batches and every generation.
+test "a replay of a large zone matches the model" {
+  settings = Settings {
+    size: 600,
+    min: 20,
+    low: 90,
+    high: 300,
+    batch: each(7, 130),
+    age_every: each(1, 9),
+    generations: 64,
+  }
+
+  // Each burst overfills the zone. In the pause between them, kswapd sleeps and the pages grow old.
+  var accesses = List<Access>(), rng = random.new(1)
+  for tick in List.filled_by(60, at => if at < 30 { at } else { at + 100 }) {
+    count = if tick % 10 == 9 { 400 } else { 20 }
+    for _ in 0..count { accesses.push(Access { tick, page: rng.below(900) << 40 }) }
+  }
+
+  rng.shuffle(edit accesses)
+  expect_same_as_model(accesses, settings, 170)
+
+  // The comparison has to take in stalls, whole batches, and sleep after a burst.
+  strip = replay(Trace.new(accesses), settings, 170)
+  expect strip.any(column => column.stalls > 1)
+  expect strip.any(column => column.reclaimed == settings.batch)
+  expect strip.any(column => column.reclaimed == 0 and column.pages.has(:evicted))
 }
 
 // A replay that never skipped would give the right strip too, so this checks that it does skip.
