@@ -41,6 +41,12 @@ pub fn PageColors.new(count: GenerationCount) -> PageColors {
 }
 
 pub fn PageColors.pixel(self, page: Page) -> Pixel {
+  claim match page {
+    :resident(generation) => result == @generations[generation]
+    :untouched => result == untouched
+    :evicted => result == [0, 0, 0]
+  }
+
   match page {
     :resident(generation) => @generations.get(generation) else panic("no page outlives the ramp")
     :untouched => untouched
@@ -48,14 +54,24 @@ pub fn PageColors.pixel(self, page: Page) -> Pixel {
   }
 }
 
-// The awake band is brighter the fewer pages kswapd found free.
+// The band is drawn however many pages kswapd reclaimed.
 pub fn kswapd_pixel(column: Column, settings: Settings) -> Pixel {
-  if not column.kswapd_ran() { return quiet_band }
+  claim if column.reclaimed == 0 { result == quiet_band }
+  claim if column.reclaimed > 0 { result == awake_pixel(column, settings) }
+
+  if column.kswapd_ran() { awake_pixel(column, settings) } else { quiet_band }
+}
+
+// The awake band is brighter the fewer pages kswapd found free.
+fn awake_pixel(column: Column, settings: Settings) -> Pixel {
   found_free = column.free - column.reclaimed
   pressure = F32(settings.high - found_free) / F32(settings.high - settings.min)
   pixel_of(kswapd_near_high.mix(kswapd_at_min, pressure * pressure))
 }
 
 pub fn stall_pixel(column: Column) -> Pixel {
+  claim (result == stalled) == (column.stalls > 0)
+  claim (result == quiet_band) == (column.stalls == 0)
+
   if column.stalls > 0 { stalled } else { quiet_band }
 }

@@ -14,6 +14,16 @@ test "each generation is darker than the one before, and only an evicted page is
   }
 }
 
+test "the ramp goes through cream, orange, pink and violet" {
+  expect PageColors.new(5).generations == [
+    [0xff, 0xf3, 0xb0],
+    [0xfc, 0xb0, 0x3c],
+    [0xf0, 0x64, 0x3f],
+    [0xb5, 0x36, 0x7a],
+    [0x4b, 0x2a, 0x9c],
+  ]
+}
+
 test "the awake band brightens as free pages fall toward min" {
   settings = Settings { size: 9, min: 1, low: 4, high: 8, batch: 1, age_every: 1, generations: 2 }
   var previous = kswapd_pixel(Column { pages: [], free: 8 }, settings)
@@ -25,4 +35,39 @@ test "the awake band brightens as free pages fall toward min" {
   }
 
   expect previous == [0xa8, 0xff, 0xf2]
+}
+
+test "the awake band shows what kswapd found free, however much it then reclaimed" {
+  settings = Settings { size: 9, min: 1, low: 4, high: 8, batch: 7, age_every: 1, generations: 2 }
+  for found_free in 1..8 {
+    after_one = kswapd_pixel(Column { pages: [], free: found_free + 1, reclaimed: 1 }, settings)
+    for free in found_free + 1..=8 {
+      expect kswapd_pixel(Column { pages: [], free, reclaimed: free - found_free }, settings)
+        == after_one
+    }
+  }
+}
+
+test "the awake band is teal in a zone of any size" {
+  high = each(1, 2, 20, 1000, 1 << 24, 1 << 56)
+  least = each(0, high / 2, high - 1)
+  settings = Settings {
+    size: high,
+    min: least,
+    low: high,
+    high,
+    batch: 1,
+    age_every: 1,
+    generations: 2,
+  }
+
+  found_free = each(least, (least + high) / 2, high - 1)
+  column = Column { pages: [], free: high, reclaimed: high - found_free }
+  [red, green, blue] = kswapd_pixel(column, settings)
+  expect 0x0f <= red <= 0xa8 and green >= 0x8f and 0x9e <= blue <= 0xf2
+}
+
+test "a tick with any number of stalls has a red mark" {
+  expect stall_pixel(Column { pages: [], free: 0 }) == [0x16, 0x26, 0x3a]
+  expect stall_pixel(Column { pages: [], free: 0, stalls: each(1, 2, 1000) }) == [0xff, 0x2d, 0x3d]
 }

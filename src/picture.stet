@@ -15,6 +15,15 @@ pub type Layout { page_count: Size, scale: Side, width: Side, height: Side }
 
 // Returns none if a PPM can't have that size.
 pub fn Layout.of(ticks: Int, page_count: Size, scale: Side) -> Layout? {
+  claim (result is not none)
+    == (1 <= ticks * scale < 1 << 31 and (6 + page_count) * scale < 1 << 31)
+  claim if result is some(layout) {
+    layout.width == ticks * scale
+      and layout.height == (6 + page_count) * scale
+      and layout.page_count == page_count
+      and layout.scale == scale
+  }
+
   width = try Side.of(try ticks.checked_mul(scale))
   height = try Side.of(try (kswapd_rows + stall_rows + page_count).checked_mul(scale))
   Layout { page_count, scale, width, height }
