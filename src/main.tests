@@ -2,6 +2,8 @@
 import server/scenarios {
   CommandResult, check_all_or_nothing, read_file, read_file_bytes, run_command,
 }
+import sim
+import ./model
 
 const sample = "0 1 2 3\n3 1\n"
 
@@ -44,6 +46,32 @@ test "each option sets its own part of the zone" with scenarios {
   with_tool(() => {
     options = "--size 9 --min 1 --low 2 --high 7 --batch 4 --age-every 5 --generations 6"
     expect saved_by("- {options}", text) == expected
+  })
+}
+
+fn options_for(settings: Settings) -> Text {
+  Settings { size, min, low, high, batch, age_every, generations } = settings
+  "--size {size} --min {min} --low {low} --high {high} --batch {batch}"
+    + " --age-every {age_every} --generations {generations}"
+}
+
+test "every pixel of the saved picture matches the model" (bursts: u8) with scenarios {
+  accesses = model.any_accesses(1 + bursts % 12)
+  settings = model.any_settings()
+  ticks = 1 + Sim.below(60)
+  scale = 1 + Sim.below(3)
+  text = accesses.map(access => "{access.tick} {access.page}\n").join("")
+  with_tool(() => {
+    file = saved_by("- {options_for(settings)} --ticks {ticks} --scale {scale}", text)
+    model.expect_picture(file, accesses, settings, ticks, scale)
+  })
+}
+
+test "a page keeps its row if --ticks ends the picture before its first access" with scenarios {
+  with_tool(() => {
+    file = saved_by("- --ticks 1", "0 5\n1 4")
+    expect file.starts_with("P6\n1 8\n")
+    expect file.last_items(6) == [0x2b, 0x2b, 0x2b, 0xff, 0xf3, 0xb0]
   })
 }
 

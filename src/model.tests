@@ -1,6 +1,7 @@
 // What the other tests compare the program with, and inputs for them to try.
 import sim
 import ./aging { Page }
+import ./palette { PageColors, Pixel }
 import ./traces { Access }
 import ./zones { Column, Settings }
 
@@ -59,6 +60,50 @@ pub fn columns(accesses: [Access], settings: Settings, ticks: Int) -> List<Colum
   var model = Model { settings }, all = List<Column>()
   for tick in 0..ticks { all.push(model.step(tick, accesses, rows)) }
   all
+}
+
+// Checks every pixel of a PPM against the model's columns and README.md's key to the colors. The
+// generations' shades come from the palette, which has tests of its own.
+pub fn expect_picture(file: [u8], accesses: [Access], settings: Settings, ticks: Int, scale: Int) {
+  strip = columns(accesses, settings, ticks)
+  width = ticks * scale
+  height = (6 + strip[0].pages.size) * scale
+  pixels = file.strip_prefix("P6\n{width} {height}\n255\n") else panic("the header is wrong")
+  expect pixels.size == width * height * 3
+  colors = PageColors.new(settings.generations)
+  for y in 0..height {
+    for x in 0..width {
+      at = (y * width + x) * 3
+      expect is_right(
+        [pixels[at], pixels[at + 1], pixels[at + 2]],
+        y / scale,
+        strip[x / scale],
+        settings,
+        colors,
+      )
+    }
+  }
+}
+
+fn is_right(
+  pixel: Pixel,
+  row: Int,
+  column: Column,
+  settings: Settings,
+  colors: PageColors,
+) -> Bool {
+  if row < 4 and column.reclaimed > 0 {
+    if column.free - column.reclaimed == settings.min { return pixel == [0xa8, 0xff, 0xf2] }
+    return pixel[0] <= 0xa8 and pixel[1] >= 0x8f and pixel[2] >= 0x9e
+  }
+
+  if 4 <= row < 6 and column.stalls > 0 { return pixel == [0xff, 0x2d, 0x3d] }
+  if row < 6 { return pixel == [0x16, 0x26, 0x3a] }
+  match column.pages[row - 6] {
+    :untouched => pixel == [0x2b, 0x2b, 0x2b]
+    :evicted => pixel == [0, 0, 0]
+    :resident(generation) => pixel == colors.pixel(:resident(generation))
+  }
 }
 
 // The watermarks are often equal, and high is sometimes the whole zone.
