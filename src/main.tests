@@ -132,3 +132,64 @@ test "a picture that can't be saved is reported" with scenarios {
 test "whatever fails, the picture is saved whole or not at all" with scenarios {
   with_tool(() => check_all_or_nothing("in -o out"))
 }
+
+const readme: [u8] = embed "../README.md"
+const example: [u8] = embed "../examples/server.trace"
+
+// Reads an option's default from README.md's table, so that neither can change without the other.
+fn documented(option: Str) -> Int {
+  text = readme.utf8_lossy()
+  row = text.lines().first_where(line => line.starts_with("| `{option}` |"))
+    else panic("the option has no row")
+  cell = row.split('|').get(2) else panic("the row has no default")
+  cell.trim().to_int() else panic("the default isn't a number")
+}
+
+fn documented_settings() -> Settings {
+  Settings {
+    size: documented("--size"),
+    min: documented("--min"),
+    low: documented("--low"),
+    high: documented("--high"),
+    batch: documented("--batch"),
+    age_every: documented("--age-every"),
+    generations: documented("--generations"),
+  }
+}
+
+test "--help gives README.md's defaults" with scenarios {
+  with_tool(() => {
+    help = run_command("--help").stdout
+    for option in "--size --min --low --high --batch --age-every --generations --scale".words() {
+      line = help.lines().first_where(each => each.starts_with("  {option} "))
+        else panic("the option has no help")
+      expect line.ends_with("({documented(option)} by default)")
+    }
+  })
+}
+
+test "with no options, the example is drawn by README.md's defaults" with scenarios {
+  text = example.utf8_lossy()
+  accesses = traces.parse(text).accesses
+  with_tool(() => {
+    file = saved_by("-", text)
+    model.expect_picture(file, accesses, documented_settings(), 400, documented("--scale"))
+  })
+}
+
+// The length of each run of ticks on which kswapd worked.
+fn burst_lengths(strip: strips.Strip) -> List<Int> {
+  runs = strip.chunks_by(column => column.reclaimed > 0)
+  runs.filter(run => run[0].reclaimed > 0).map(run => Int(run.size))
+}
+
+test "as README.md says, wider watermarks give sooner and longer bursts, and fewer stalls" {
+  trace = traces.parse(example.utf8_lossy())
+  usual = strips.replay(trace, documented_settings(), 400)
+  wide = strips.replay(trace, Settings { ..documented_settings(), low: 24, high: 48 }, 400)
+  first_wake = usual.find_where(column => column.reclaimed > 0) else panic("kswapd never woke")
+  expect wide[..first_wake].any(column => column.reclaimed > 0)
+  expect burst_lengths(wide).sum() / burst_lengths(wide).size
+    > burst_lengths(usual).sum() / burst_lengths(usual).size
+  expect 2 * wide.sum(column => column.stalls) < usual.sum(column => column.stalls)
+}
