@@ -27,6 +27,7 @@
 - Accesses on the same tick are made in the order that they're written.
 - The bands take the top 6 rows of cells: 4 for kswapd and 2 for stalls.
 - A page keeps its row even if `--ticks` ends the picture before its first access.
-- A trace with no accesses is refused, and so is an `--out` that names the trace's file.
+- A trace with no accesses is refused, and so is an `--out` that names the trace's file, even by a
+  link or when the trace is given as `- < file`.
 - A picture can be at most 2,147,483,647 pixels wide or high, which is what PPM readers accept.
 - A file is saved whole or not at all.

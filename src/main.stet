@@ -47,22 +47,30 @@ fn settings_from(options: Options) -> Settings {
   Settings { size, min, low, high, batch, age_every, generations }
 }
 
-fn read_trace(path: Path?) -> Trace {
-  traces.parse(io.reader_or_stdin(path).read_all().utf8_lossy())
+// Fails if saving to `out` would replace the trace, even one that's given as `- < file`.
+fn open_trace(path: Path?, out: Path?) -> io.Reader {
+  if path is some(input) {
+    if out is some(output) and io.is_same_file(input, output) { fail out_is_trace() }
+    return io.reader(input)
+  }
+
+  file = io.open_stdin() else return io.stdin()
+  if out is some(output) and io.stat(output) is some(stat) and stat.is_same_file(file.stat()) {
+    fail out_is_trace()
+  }
+
+  file.into_reader()
 }
+
+fn out_is_trace() -> cli.Error { cli.invalid("heatstrip", "--out is the trace") }
 
 type NoAccesses {}
 type NotSaved { error: io.Error }
 
 fn run(options: Options) {
   settings = settings_from(options)
-  trace_path = options.trace.path()
   out_path = options.out.path()
-  if trace_path is some(input) and out_path is some(output) and io.is_same_file(input, output) {
-    fail cli.invalid("heatstrip", "--out is the trace")
-  }
-
-  trace = read_trace(trace_path)
+  trace = traces.parse(open_trace(options.trace.path(), out_path).read_all().utf8_lossy())
   if trace.page_count == 0 { fail NoAccesses {} }
   ticks: Int = options.ticks else trace.length()
   layout = Layout.of(ticks, trace.page_count, options.scale)

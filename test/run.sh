@@ -16,11 +16,36 @@ expect_picture default.ppm 400 126
 
 # A pipe gets the same picture as a file.
 "$PROGRAM" - -o - < "$example" | cmp - default.ppm
+cat "$example" | "$PROGRAM" - -o - | cmp - default.ppm
 
 # Other watermarks give another picture.
 "$PROGRAM" "$example" --low 24 --high 48 -o wide.ppm
 expect_picture wide.ppm 400 126
 if cmp -s default.ppm wide.ppm; then exit 1; fi
+
+# Runs the program, and checks its exit code.
+expect_exit() {
+  wanted="$1"
+  shift
+  code=0
+  "$PROGRAM" "$@" || code=$?
+  test "$code" -eq "$wanted"
+}
+
+# The picture never replaces the trace, whether by a link or by way of standard input.
+cp "$example" own.trace
+ln own.trace hard.trace
+ln -s own.trace soft.trace
+for out in own.trace hard.trace soft.trace; do
+  expect_exit 2 own.trace -o "$out"
+  expect_exit 2 - -o "$out" < own.trace
+  cmp own.trace "$example"
+done
+
+# Any other file is replaced.
+cp wide.ppm again.ppm
+"$PROGRAM" - -o again.ppm < own.trace
+cmp again.ppm default.ppm
 
 # A million accesses to 2,000 pages over 10,000 ticks, most of which evict a page.
 awk 'BEGIN {
