@@ -27,6 +27,15 @@ Options is cli.Cli { trace as "TRACE", out as "-o --out FILE" }
 
 // The messages give the values, since some of them may be defaults that the user didn't type.
 fn settings_from(options: Options) -> Settings {
+  claim succeeds
+    == (options.min <= options.low <= options.high <= options.size and options.min < options.size)
+  claim if succeeds {
+    (result.size, result.min, result.low, result.high)
+        == (options.size, options.min, options.low, options.high)
+      and (result.batch, result.age_every, result.generations)
+        == (options.batch, options.age_every, options.generations)
+  }
+
   Options { size, min, low, high, batch, age_every, generations, .. } = options
   if min > low {
     fail cli.invalid("heatstrip", "--min {min} is above --low {low}")
@@ -68,6 +77,23 @@ type NoAccesses {}
 type NotSaved { error: io.Error }
 
 fn run(options: Options) {
+  // What's drawn is the replay of the trace that was read, with the options' settings.
+  claim before picture.draw(drawn, drawn_with, _, _) {
+    any strips.replay(replayed, replayed_with, count) returned columns {
+      identical(drawn, columns)
+        and drawn_with == replayed_with
+        and last settings_from(given) returned chosen
+        and identical(given, options)
+        and chosen == replayed_with
+        and last traces.parse(_) returned parsed
+        and identical(parsed, replayed)
+        and count == (options.ticks else replayed.length())
+    }
+  }
+
+  // A run only succeeds if the whole picture was drawn and saved.
+  claim if succeeds { io.save_or_print returned _ and picture.draw returned _ }
+
   settings = settings_from(options)
   out_path = options.out.path()
   trace = traces.parse(open_trace(options.trace.path(), out_path).read_all().utf8_lossy())

@@ -29,12 +29,16 @@ pub fn Trace.new(take accesses: List<Access>) -> Trace {
 
 // The number of ticks up to and including the last access.
 pub fn Trace.length(self) -> Size {
+  claim every access in @accesses { access.tick < result }
+  claim result == 0 or any access in @accesses { access.tick == result - 1 }
+
   last = @accesses.last() else return 0
   last.tick + 1
 }
 
 // The accesses that are made on this tick, in order.
 pub fn Trace.accesses_at(self, tick: Tick) -> [Access] {
+  claim result == @accesses.filter(access => access.tick == tick)
   claim every access in result { access.tick == tick and @accesses.has(access) }
   claim every access in @accesses {
     if access.tick == tick { result.has(access) }
