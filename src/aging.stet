@@ -1,4 +1,5 @@
 // Which pages are resident, how old each one is, and which is the next to be evicted.
+import ./rules
 
 // With more generations than this, the picture couldn't give each a color of its own.
 pub const max_generations = 64
@@ -14,7 +15,7 @@ pub fn resident_count(pages: [Page]) -> Size { pages.count(page => page is :resi
 pub type PageTable {
   pub readonly pages: List<Page>,
   pub readonly oldest: Generation,
-  uses: List<Size> = [],
+  pub readonly uses: List<Size> = [],
   last_use: List<Size>,
   hand: Size = 0,
 }
@@ -26,6 +27,11 @@ pub type PageTable {
     }
   }
 
+  // Every use of an evicted page is behind the hand, or under it.
+  claim every at, used in @uses {
+    at <= @last_use[used] and (@pages[used] is :resident(_) or at <= @hand)
+  }
+
   // A page that was used earlier is at least as old.
   claim every p in 0..@pages.size {
     every q in 0..@pages.size {
@@ -34,6 +40,11 @@ pub type PageTable {
       }
     }
   }
+
+// Each resident page has been used since the last use of any page that's evicted.
+pub proof fn keeps_recent_pages(table: PageTable) {
+  claim rules.keeps_recent(table.pages, table.uses)
+}
 
 pub fn PageTable.new(page_count: Size, oldest: Generation) -> PageTable {
   PageTable {
@@ -47,6 +58,7 @@ pub fn PageTable.new(page_count: Size, oldest: Generation) -> PageTable {
 pub fn PageTable.touch(edit self, page: Size) {
   require page < @pages.size
   claim @pages == (old @pages).with_item_at(page, :resident(0))
+  claim @uses == old @uses + [page]
 
   @pages[page] = :resident(0)
   @last_use[page] = @uses.size

@@ -20,6 +20,7 @@ pub spec fn hold_on(tick: Tick, strip: [Frozen<Column>], trace: Trace, settings:
     and obeys_watermarks(was_awake, column, settings)
     and evicts_only_when_due(before, column, trace.accesses_at(tick), settings)
     and ages_in_order(before, column.pages, tick, trace.accesses_at(tick), settings)
+    and keeps_recent(column.pages, trace.pages_before(tick + 1))
 }
 
 // The harm that reclaim mustn't do: it takes no page while memory is plentiful, and none at all if
@@ -113,6 +114,18 @@ pub spec fn ages_in_order(
       }
     } else {
       after[page] == before[page]
+    }
+  }
+}
+
+// Eviction takes the page that has been idle longest. `uses` has the page of each access so far, in
+// order, and every resident page comes after the last use of every evicted one.
+pub spec fn keeps_recent(pages: [Page], uses: [Int]) -> Bool {
+  every at, used in uses {
+    every kept in 0..pages.size {
+      if pages.get(used) is some(:evicted) and pages[kept] is :resident(_) {
+        any later in at + 1..uses.size { uses[later] == kept }
+      }
     }
   }
 }

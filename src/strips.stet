@@ -26,9 +26,12 @@ pub fn plain_replay(trace: Trace, settings: Settings, ticks: TickCount) -> Strip
         List.filled(trace.page_count, Page.untouched)
       }
 
+    invariant zone.table.uses == trace.pages_before(tick)
     invariant every done in 0..tick { rules.hold_on(done, strip, trace, settings) }
 
     strip.push(Frozen.of(zone.step(tick, trace.accesses_at(tick))))
+    proof traces.pages_through(trace, tick)
+    proof aging.keeps_recent_pages(zone.table)
   }
 
   strip

@@ -47,6 +47,22 @@ pub fn Trace.accesses_at(self, tick: Tick) -> [Access] {
   @accesses[@count_before(tick)..@count_before(tick + 1)]
 }
 
+// The page of each access that's made before this tick, in order.
+pub spec fn Trace.pages_before(self, tick: Int) -> [Int] {
+  @accesses.filter(access => access.tick < tick).map(access => access.page)
+}
+
+// A tick's accesses come straight after those of the ticks before it.
+pub proof fn pages_through(trace: Trace, tick: Tick) {
+  claim trace.pages_before(tick + 1)
+    == trace.pages_before(tick) + trace.accesses_at(tick).map(access => access.page)
+
+  prove trace.accesses.filter(access => access.tick < tick)
+    == trace.accesses[..trace.count_before(tick)]
+  prove trace.accesses.filter(access => access.tick < tick + 1)
+    == trace.accesses[..trace.count_before(tick + 1)]
+}
+
 // The first tick from this one on that has an access.
 pub fn Trace.next_access(self, tick: Tick) -> Tick? {
   claim if result is some(next) { next >= tick }

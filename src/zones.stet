@@ -76,6 +76,7 @@ pub fn Zone.step(edit self, tick: Tick, accesses: [Access]) -> Column {
   claim @is_kswapd_awake == rules.stays_awake(result, @settings)
   claim rules.evicts_only_when_due(old @table.pages, result, accesses, @settings)
   claim rules.ages_in_order(old @table.pages, result.pages, tick, accesses, @settings)
+  claim @table.uses == old @table.uses + accesses.map(access => access.page)
   claim if accesses.is_empty() and (old self).rests_on(tick) {
     identical(self, old self) and identical(result, @idle_column())
   }
@@ -86,6 +87,7 @@ pub fn Zone.step(edit self, tick: Tick, accesses: [Access]) -> Column {
   proof rules.wanted_at_first(old @table.pages, accesses[..0])
   for at, access in accesses {
     invariant rules.ages_in_order(old @table.pages, @table.pages, tick, accesses[..at], @settings)
+    invariant @table.uses == old @table.uses + accesses[..at].map(made => made.page)
     invariant 0 <= stalls <= at
     invariant resident_count(@table.pages)
       == min(rules.wanted_count(old @table.pages, accesses[..at]), room)
