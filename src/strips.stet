@@ -14,6 +14,7 @@ pub fn plain_replay(trace: Trace, settings: Settings, ticks: TickCount) -> Strip
   claim result.size == ticks
   claim every tick in 0..ticks { rules.hold_on(tick, result, trace, settings) }
   claim terminates
+  claim never panics  // `same as` says nothing of the calls on which this function panics.
 
   var zone = Zone.new(settings, trace.page_count), strip = Strip()
   for tick in 0..ticks {
@@ -83,6 +84,9 @@ spec fn extended(strip: [Frozen<Column>], column: Frozen<Column>, count: Int) ->
 fn idle_until(trace: Trace, zone: Zone, tick: Tick, ticks: TickCount) -> Int {
   claim result <= ticks
   claim every i in tick..result { zone.rests_on(i) and trace.accesses_at(i).is_empty() }
+  claim if result < ticks {
+    result >= tick and not (zone.rests_on(result) and trace.accesses_at(result).is_empty())
+  }
 
   next_access: Int = trace.next_access(tick) else ticks
   min(min(next_access, zone.next_change(tick) else ticks), ticks)
