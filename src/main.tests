@@ -3,6 +3,7 @@ import server/scenarios {
   CommandResult, check_all_or_nothing, read_file, read_file_bytes, run_command,
 }
 import sim
+import tasks
 import ./model
 
 const sample = "0 1 2 3\n3 1\n"
@@ -131,6 +132,25 @@ test "a picture that can't be saved is reported" with scenarios {
 
 test "whatever fails, the picture is saved whole or not at all" with scenarios {
   with_tool(() => check_all_or_nothing("in -o out"))
+}
+
+test "whatever fails, an earlier picture is kept or replaced whole" with scenarios {
+  with_tool(() => {
+    _ = saved_by("in --scale 2")
+    check_all_or_nothing("in -o out")
+  })
+}
+
+test "two runs that save to one file at once leave one of their pictures" with scenarios {
+  with_tool(() => {
+    pictures = [saved_by("in --scale 2"), saved_by("in --scale 3")]
+    simulate(only: [], () => {
+      results = tasks.map([2, 3], scale => run_command("in --scale {scale} -o both"))
+      expect results.all(result => result == CommandResult {})
+    })
+
+    expect read_file_bytes("both") is some(file) and pictures.has(file)
+  })
 }
 
 const readme: [u8] = embed "../README.md"

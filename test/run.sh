@@ -47,6 +47,9 @@ cp wide.ppm again.ppm
 "$PROGRAM" - -o again.ppm < own.trace
 cmp again.ppm default.ppm
 
+# Output that's lost is reported.
+if [ -c /dev/full ]; then expect_exit 3 "$example" -o - > /dev/full; fi
+
 # A million accesses to 2,000 pages over 10,000 ticks, most of which evict a page.
 awk 'BEGIN {
   for (tick = 0; tick < 10000; tick++) {
@@ -61,3 +64,7 @@ expect_picture busy.ppm 10000 2006
 # Five million ticks, nearly all of them idle.
 printf '0 1 2\n4999999 1\n' | "$PROGRAM" - -o idle.ppm
 expect_picture idle.ppm 5000000 8
+
+# At its last tick, page 1 has just been accessed, and page 2 is still in the oldest generation.
+test "$(tail -c 15000003 idle.ppm | od -An -N3 -tx1 | tr -d ' ')" = fff3b0
+test "$(tail -c 3 idle.ppm | od -An -tx1 | tr -d ' ')" = 4b2a9c
