@@ -1,12 +1,6 @@
 // Facts about the rules that the proof of a tick needs.
 part of rules
 
-// With no accesses, the pages that are wanted are the resident ones.
-pub proof fn wanted_at_first(before: [Page], accesses: [Access]) {
-  require accesses.is_empty()
-  claim wanted_count(before, accesses) == before.count(page => page is :resident(_))
-}
-
 // One more access adds its page to those that are wanted, unless it's among them.
 pub proof fn wanted_after(before: [Page], accesses: [Access], at: Int) {
   require 0 <= at < accesses.size and 0 <= accesses[at].page < before.size

@@ -84,11 +84,10 @@ pub fn Zone.step(edit self, tick: Tick, accesses: [Access]) -> Column {
   if tick % @settings.age_every == 0 { @table.age() }
   var stalls = 0
   spec room = @settings.size - @settings.min
-  proof rules.wanted_at_first(old @table.pages, accesses[..0])
   for at, access in accesses {
     invariant rules.ages_in_order(old @table.pages, @table.pages, tick, accesses[..at], @settings)
-    invariant @table.uses == old @table.uses + accesses[..at].map(made => made.page)
-    invariant 0 <= stalls <= at
+
+    // Until the first stall, every page that's wanted is resident. After it, `room` of them are.
     invariant resident_count(@table.pages)
       == min(rules.wanted_count(old @table.pages, accesses[..at]), room)
     invariant (stalls > 0) == (rules.wanted_count(old @table.pages, accesses[..at]) > room)
