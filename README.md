@@ -58,13 +58,37 @@ and 3 if the picture can't be saved.
 These hold on every tick of the simulation, for any trace and any settings (src/rules.stet):
 - kswapd wakes when free pages fall below `low`, and sleeps only when they reach `high`. While it's
   awake it evicts a whole batch, or just what it takes to reach `high`.
-- Resident pages plus free pages equal the zone's size.
-- At least `min` pages are free. A fault evicts a page only when just `min` are.
+- Resident pages plus free pages equal the zone's size, and at least `min` pages are free.
+- The pages that leave memory are those that kswapd reclaims, and as many more as don't fit with
+  `min` pages free. A tick has a stall just when some don't fit.
+- No page is shown as evicted while more than `high` pages are free, or ever if all of the trace's
+  pages fit in the zone with `low` to spare.
 - An accessed page becomes the youngest generation. An idle page rises by one on an aging pass, up
   to the oldest, and otherwise stays as it is. The only other thing that happens to either is
-  eviction, and no page is evicted while an older one stays.
-- Skipping idle ticks gives the same columns as stepping through them (src/strips.stet).
+  eviction.
+- No page is evicted while one stays that's older, or that has been idle longer.
 
-Reading the trace and the options, the order of eviction within a generation, and turning columns
-into colors and a PPM are only tested. The tests also compare the simulation with a separate, simple
-model. Drawing checks at run time that each cell has a page and a color.
+Around the simulation, it's also proved that:
+- Skipping idle ticks gives the same columns as stepping through them. A replay always ends, and
+  never panics, unless memory runs out (src/strips.stet).
+- The watermarks are accepted just when `min <= low <= high <= size` and `min < size`. What's drawn
+  is the replay of the trace that was read, with the options' settings and ticks, and a run only
+  succeeds if drawing and saving did (src/main.stet).
+- A tick's top band gets kswapd's color just when it reclaimed a page, its thin band is red just
+  when a fault stalled, and an evicted page gets black (src/palette.stet).
+- A picture's size is refused just when a PPM can't have it (src/picture.stet).
+
+## What's only tested
+
+The proofs begin with a trace that has been read, and stop at the choice of each cell's color. These
+are left to tests:
+- Reading the options and the trace, which includes sorting its lines and giving each page a row.
+- The shades: that kswapd's is teal and brightens toward `min`, and that each generation is darker
+  than the last and is never black.
+- Putting the cells in their places in the PPM. Every pixel is checked against a separate, simple
+  model, for generated traces and for the example. So is every column of a 600-page zone's replay.
+- The defaults, which the tests read from the table above.
+- The exit codes, that a file is saved whole or not at all, and that it never replaces the trace.
+- The exact number of stalls on a tick, which the picture doesn't show.
+
+Drawing checks at run time that each cell has a page and a color.
