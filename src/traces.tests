@@ -15,6 +15,11 @@ test "comments, blank lines, tabs and CR LF are allowed" {
   expect read_pairs("# a trace\r\n\r\n  2\t5 # and not 6\r\n") == [(2, 0)]
 }
 
+test "a CR by itself ends a line, and any comment on it" {
+  expect read_pairs("0 7 8\r5 7\r") == [(0, 0), (0, 1), (5, 0)]
+  expect read_pairs("0 7 # first\r5 8\r") == [(0, 0), (5, 1)]
+}
+
 test "a trace lasts until its last access" {
   expect parse("").length() == 0
   expect parse("9 1\n0 1").length() == 10
