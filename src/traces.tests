@@ -1,3 +1,5 @@
+import sim
+
 fn read_pairs(text: Str) -> List<(Int, Int)> {
   parse(text).accesses.map(access => (Int(access.tick), access.page))
 }
@@ -47,6 +49,31 @@ test "each tick has just the accesses that were written for it" (written: List<(
   for wanted in 0..7 {
     expect trace.accesses_at(wanted).map(access => numbers[access.page])
       == written.filter(((tick, _)) => tick == wanted).map(((_, page)) => page)
+  }
+}
+
+// Writes a line for each access, with any mix of spacing, notation, comments and line endings.
+fn in_any_style(written: [(Few, Few)]) -> Text {
+  var text = sim.one_of<Text>(["", "\u{feff}"])
+  for (tick, page) in written {
+    text.add(sim.one_of(["{tick} ", "  {tick}\t", "00{tick} \t "]))
+    text.add(sim.one_of(["{page}", "0x{page}", "0x00{page} "]))
+    text.add(sim.one_of<Text>(["", "#", "# 4 4", " # é # 0x"]))
+    text.add(sim.one_of<Text>(["\n", "\r\n", "\r"]))
+  }
+
+  text
+}
+
+test "a trace reads the same in any style" (written: List<(Few, Few)>) {
+  expected = Trace.new(written.map(((tick, page)) => Access { tick, page }))
+  expect parse(in_any_style(written)).accesses == expected.accesses
+}
+
+test "a mistake has the same line number in any style" (written: List<(Few, Few)>) {
+  expect parse(in_any_style(written) + "oops") fails InvalidLine {
+    line_number: written.size + 1,
+    problem: :bad_tick,
   }
 }
 
