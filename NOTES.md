@@ -24,6 +24,7 @@
 - kswapd looks at free pages once a tick, after the accesses. It starts evicting on the tick that it
   wakes, and the band covers that tick and the one on which it reaches `high`.
 - A column shows the end of its tick. So a page that's accessed and evicted in one tick is black.
+- A line of a trace ends at LF, CR LF or CR.
 - Accesses on the same tick are made in the order that they're written.
 - The bands take the top 6 rows of cells: 4 for kswapd and 2 for stalls.
 - A page keeps its row even if `--ticks` ends the picture before its first access.

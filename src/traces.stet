@@ -88,8 +88,10 @@ pub data InvalidLine { line_number: Int, problem: Problem }
 
 // Each line is a tick and then the pages that are accessed on it. A # starts a comment.
 pub fn parse(text: Str) -> Trace {
+  // `lines` doesn't end a line at a CR by itself, and `words` would take that for a space.
+  with_lf = text.replace("\r\n", "\n").replace("\r", "\n")
   var accesses = List<Access>()
-  for index, line in text.lines() {
+  for index, line in with_lf.lines() {
     parse_line(line, edit accesses) catch problem {
       fail InvalidLine { line_number: index + 1, problem }
     }

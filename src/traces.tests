@@ -78,5 +78,6 @@ test "a mistake has the same line number in any style" (written: List<(Few, Few)
 }
 
 test "any text is read or refused" (text: Text) {
-  _ = parse(text) catch e { expect 1 <= e.line_number <= text.lines().size }
+  lone_crs = text.count("\r") - text.count("\r\n")
+  _ = parse(text) catch e { expect 1 <= e.line_number <= text.lines().size + lone_crs }
 }
