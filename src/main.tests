@@ -1,6 +1,6 @@
 // These tests run the real main on a simulated machine.
 import server/scenarios {
-  CommandResult, check_all_or_nothing, read_file, read_file_bytes, run_command,
+  CommandResult, check_all_or_nothing, main_host, read_file, read_file_bytes, run_command,
 }
 import sim
 import tasks
@@ -127,6 +127,14 @@ test "a picture that can't be saved is reported" with scenarios {
   with_tool(() => {
     expect run_command("in -o x/out")
       == refusal(3, "the picture wasn't saved: \"x/out\": no such file or folder")
+  })
+}
+
+test "an --out that the user may not look at is a picture that can't be saved" with scenarios {
+  with_tool(() => {
+    main_host().edit_disk(disk => { disk.denied = ["out"] })
+    expect run_command("{each("in", "-")} -o out", input: sample)
+      == refusal(3, "the picture wasn't saved: \"out\": access is denied")
   })
 }
 
