@@ -138,6 +138,29 @@ test "an --out that the user may not look at is a picture that can't be saved" w
   })
 }
 
+test "whichever call to the disk fails, the exit code says which file it was" with scenarios {
+  scenarios.run(main, autostart: false, files: [("in", sample), ("out", "P6\n")], () => {
+    trace = each("in", "-")
+    var codes = Set<Int>()
+    for passing in 0..40 {
+      main_host().edit_disk(disk => { disk.failing_calls = [passing] })
+      result = run_command("{trace} -o out", input: sample)
+      match result.exit_code {
+        0 => expect result == CommandResult {}
+        2 => expect result.stderr.starts_with("heatstrip: \"in\": ")
+        3 => expect result.stderr.starts_with("heatstrip: the picture wasn't saved: \"out\": ")
+        else => panic("no other code is for a disk's failure")
+      }
+
+      codes.add(result.exit_code)
+    }
+
+    // The failures have to reach both files, and go on past the last call.
+    expect codes == if trace == "in" { Set<Int>.of([0, 2, 3]) } else { Set<Int>.of([0, 3]) }
+    expect main_host().edit_disk(disk => disk.failing_calls.size) == 1
+  })
+}
+
 test "whatever fails, the picture is saved whole or not at all" with scenarios {
   with_tool(() => check_all_or_nothing("in -o out"))
 }
