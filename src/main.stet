@@ -56,22 +56,26 @@ fn settings_from(options: Options) -> Settings {
   Settings { size, min, low, high, batch, age_every, generations }
 }
 
-// Fails if saving to `out` would replace the trace, even one that's given as `- < file`.
-fn open_trace(path: Path?, out: Path?) -> io.Reader {
-  if path is some(input) {
-    if out is some(output) and io.is_same_file(input, output) { fail out_is_trace() }
-    return io.reader(input)
+// Also says which file the trace is in. That can't be told of all standard input.
+fn open_trace(path: Path?) -> (io.Reader, io.Stat?) {
+  file = if path is some(input) {
+    io.open(input)
+  } else {
+    io.open_stdin() else return (io.stdin(), none)
   }
 
-  file = io.open_stdin() else return io.stdin()
-  if out is some(output) and io.stat(output) is some(stat) and stat.is_same_file(file.stat()) {
-    fail out_is_trace()
-  }
-
-  file.into_reader()
+  source = file.stat()
+  (file.into_reader(), source)
 }
 
-fn out_is_trace() -> cli.Error { cli.invalid("heatstrip", "--out is the trace") }
+// Fails if saving to `out` would replace the trace, which is in `source`.
+fn check_out(out: Path?, source: io.Stat?) {
+  path = out else return
+  target = io.stat(path) else return
+  if source is some(file) and target.is_same_file(file) {
+    fail cli.invalid("heatstrip", "--out is the trace")
+  }
+}
 
 type NoAccesses {}
 type NotSaved { error: io.Error }
@@ -96,7 +100,9 @@ fn run(options: Options) {
 
   settings = settings_from(options)
   out_path = options.out.path()
-  trace = traces.parse(open_trace(options.trace.path(), out_path).read_all().utf8_lossy())
+  (reader, source) = open_trace(options.trace.path())
+  check_out(out_path, source) catch io.Error(error) { fail NotSaved { error } }
+  trace = traces.parse(reader.read_all().utf8_lossy())
   if trace.page_count == 0 { fail NoAccesses {} }
   ticks: Int = options.ticks else trace.length()
   layout = Layout.of(ticks, trace.page_count, options.scale)
