@@ -123,6 +123,14 @@ test "the picture never replaces the trace" with scenarios {
   })
 }
 
+test "a trace that's piped in isn't replaced by its picture" with scenarios {
+  with_tool(() => {
+    result = run_command("- -o in", input: sample)
+    expect read_file("in") == sample
+    expect result == refusal(2, "--out isn't a PPM, and may be the trace (see --help)")
+  })
+}
+
 test "a picture that can't be saved is reported" with scenarios {
   with_tool(() => {
     expect run_command("in -o x/out")
