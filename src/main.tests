@@ -1,6 +1,7 @@
 // These tests run the real main on a simulated machine.
 import server/scenarios {
   CommandResult, check_all_or_nothing, main_host, read_file, read_file_bytes, run_command,
+  write_file,
 }
 import sim
 import tasks
@@ -128,6 +129,22 @@ test "a trace that's piped in isn't replaced by its picture" with scenarios {
     result = run_command("- -o in", input: sample)
     expect read_file("in") == sample
     expect result == refusal(2, "--out isn't a PPM, and may be the trace (see --help)")
+  })
+}
+
+// A pipe may filter or unpack its file, so the file needn't be anything like what's read.
+test "a piped trace's picture only replaces a picture or an empty file" (rest: List<u8>)
+    with scenarios {
+  start = each("", "P", "P6", "# ", sample)
+  earlier = concat([start, rest])
+  with_tool(() => {
+    write_file("earlier", earlier)
+    result = run_command("- -o earlier", input: sample)
+    if earlier.is_empty() or earlier.starts_with("P6") {
+      expect result == CommandResult {} and read_file_bytes("earlier") == saved_by("in")
+    } else {
+      expect read_file_bytes("earlier") == earlier and result.exit_code == 2
+    }
   })
 }
 

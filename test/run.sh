@@ -23,32 +23,68 @@ cat "$example" | "$PROGRAM" - -o - | cmp - default.ppm
 expect_picture wide.ppm 400 126
 if cmp -s default.ppm wide.ppm; then exit 1; fi
 
-# Runs the program, and checks its exit code.
+# Runs a command, and checks its exit code.
 expect_exit() {
   wanted="$1"
   shift
   code=0
-  "$PROGRAM" "$@" || code=$?
-  test "$code" -eq "$wanted"
+  "$@" || code=$?
+  if [ "$code" -ne "$wanted" ]; then
+    echo "$*: exited with $code, and not $wanted" >&2
+    exit 1
+  fi
 }
 
-# The picture never replaces the trace, whether by a link or by way of standard input.
+# Each of these gives the program own.trace in another way, and saves the picture to $1.
+by_name() { "$PROGRAM" own.trace -o "$1"; }
+redirected() { "$PROGRAM" - -o "$1" < own.trace; }
+open_to_write() { "$PROGRAM" - -o "$1" <> own.trace; }
+partly_read() { { read -r _ && "$PROGRAM" - -o "$1"; } < own.trace; }
+piped() { cat own.trace | "$PROGRAM" - -o "$1"; }
+filtered() { grep -v '^#' own.trace | "$PROGRAM" - -o "$1"; }
+named_pipe() { cat own.trace | "$PROGRAM" /dev/stdin -o "$1"; }
+descriptor() { "$PROGRAM" /dev/fd/3 -o "$1" 3< own.trace; }
+
 cp "$example" own.trace
 ln own.trace hard.trace
 ln -s own.trace soft.trace
-for out in own.trace hard.trace soft.trace; do
-  expect_exit 2 own.trace -o "$out"
-  expect_exit 2 - -o "$out" < own.trace
-  cmp own.trace "$example"
+for way in by_name redirected open_to_write partly_read piped filtered named_pipe descriptor; do
+  # However the trace comes, the picture never replaces it, even by a link.
+  for out in own.trace hard.trace soft.trace; do
+    expect_exit 2 "$way" "$out"
+    cmp own.trace "$example"
+  done
+
+  # An earlier picture is replaced, and so is an empty file, such as mktemp makes.
+  cp wide.ppm again.ppm
+  : > empty.ppm
+  for out in again.ppm empty.ppm; do
+    "$way" "$out"
+    cmp "$out" default.ppm
+  done
+
+  # Standard output can be a pipe, or a file that already has a picture.
+  for out in - /dev/stdout; do
+    "$way" "$out" | cmp - default.ppm
+    cp wide.ppm frames.ppm
+    "$way" "$out" >> frames.ppm
+    cat wide.ppm default.ppm | cmp - frames.ppm
+  done
 done
 
-# Any other file is replaced.
-cp wide.ppm again.ppm
-"$PROGRAM" - -o again.ppm < own.trace
-cmp again.ppm default.ppm
+# If the trace is known to be in a file, any other file is replaced, and nothing is added to it.
+for way in by_name redirected descriptor; do
+  cp "$example" other.trace
+  "$way" other.trace
+  cmp other.trace default.ppm
+  for out in - /dev/stdout; do
+    expect_exit 2 "$way" "$out" >> own.trace
+    cmp own.trace "$example"
+  done
+done
 
 # Output that's lost is reported.
-if [ -c /dev/full ]; then expect_exit 3 "$example" -o - > /dev/full; fi
+if [ -c /dev/full ]; then expect_exit 3 "$PROGRAM" "$example" -o - > /dev/full; fi
 
 # A million accesses to 2,000 pages over 10,000 ticks, most of which evict a page.
 awk 'BEGIN {
