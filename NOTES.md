@@ -6,6 +6,8 @@
 - **Is a column one pixel wide?** It is by default. `--scale` enlarges every cell.
 - **What color is a page before its first access?** It hasn't been evicted, so it's dark gray, and
   black always means evicted.
+- **What may a piped trace's picture replace?** Only a PPM or an empty file, since any other could
+  be the trace, as in `zcat x.gz | heatstrip - -o x.gz`. The alternative is to replace any file.
 
 ## Rules that must always hold
 1. kswapd wakes when free pages fall below `low`, and goes back to sleep only when they reach
@@ -29,6 +31,6 @@
 - The bands take the top 6 rows of cells: 4 for kswapd and 2 for stalls.
 - A page keeps its row even if `--ticks` ends the picture before its first access.
 - A trace with no accesses is refused, and so is an `--out` that names the trace's file, even by a
-  link or when the trace is given as `- < file`.
+  link, as `-o - >> file`, or when the trace is given as `- < file`.
 - A picture can be at most 2,147,483,647 pixels wide or high, which is what PPM readers accept.
 - A file is saved whole or not at all.

@@ -30,6 +30,9 @@ be in any order, and `#` starts a comment. `-` reads the trace from standard inp
     printf '0 1 2 3\n4 4 5  # two more\n9 1\n' |
       tmp/heatstrip - --size 6 --min 1 --low 2 --high 4 --ticks 40 --scale 16 -o tmp/small.ppm
 
+A pipe doesn't say which file it comes from. So when the trace is piped in, `--out` will only replace
+a PPM or an empty file.
+
 Count ticks from 0, and don't use timestamps: every tick is drawn, at 3 bytes a pixel.
 
 ## The zone

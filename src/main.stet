@@ -56,7 +56,7 @@ fn settings_from(options: Options) -> Settings {
   Settings { size, min, low, high, batch, age_every, generations }
 }
 
-// Also says which file the trace is in. That can't be told of all standard input.
+// Also says which file the trace is in. That's none for a stream, which could come from any file.
 fn open_trace(path: Path?) -> (io.Reader, io.Stat?) {
   file = if path is some(input) {
     io.open(input)
@@ -64,17 +64,31 @@ fn open_trace(path: Path?) -> (io.Reader, io.Stat?) {
     io.open_stdin() else return (io.stdin(), none)
   }
 
-  source = file.stat()
-  (file.into_reader(), source)
+  stat = file.stat()
+  (file.into_reader(), if stat.kind is :file { stat } else { none })
 }
 
-// Fails if saving to `out` would replace the trace, which is in `source`.
+// Fails if saving to `out`, or printing if it's none, could damage the trace that's in `source`.
 fn check_out(out: Path?, source: io.Stat?) {
-  path = out else return
-  target = io.stat(path) else return
-  if source is some(file) and target.is_same_file(file) {
-    fail cli.invalid("heatstrip", "--out is the trace")
+  if source is some(file) {
+    target = if out is some(path) { io.stat(path) } else { stdout_stat() }
+    if target is some(stat) and stat.is_same_file(file) {
+      fail cli.invalid("heatstrip", "--out is the trace")
+    }
+  } else if out is some(path) and has_other_data(path) {
+    fail cli.invalid("heatstrip", "--out isn't a PPM, and may be the trace")
   }
+}
+
+// Standard output is already open, so it can be printed to even where it can't be looked up.
+fn stdout_stat() -> io.Stat? {
+  io.stat("/dev/stdout") catch _ { none }
+}
+
+// Whether this is a file that holds something other than a picture.
+fn has_other_data(path: Path) -> Bool {
+  stat = io.stat(path) else return false
+  stat.kind is :file and stat.size > 0 and io.open(path).read_exact(0, 2) != "P6".bytes
 }
 
 type NoAccesses {}

@@ -148,6 +148,14 @@ test "a piped trace's picture only replaces a picture or an empty file" (rest: L
   })
 }
 
+test "the picture is printed even if standard output can't be looked up" with scenarios {
+  with_tool(() => {
+    main_host().edit_disk(disk => { disk.denied = ["/dev/stdout"] })
+    process = scenarios.start_command("in -o -")
+    expect process.wait_for_exit(1s) == 0 and process.stdout_bytes() == saved_by("in")
+  })
+}
+
 test "a picture that can't be saved is reported" with scenarios {
   with_tool(() => {
     expect run_command("in -o x/out")
