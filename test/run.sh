@@ -86,6 +86,18 @@ done
 # Output that's lost is reported.
 if [ -c /dev/full ]; then expect_exit 3 "$PROGRAM" "$example" -o - > /dev/full; fi
 
+# A run that's stopped as soon as it starts to save leaves no part of its 300 MB picture.
+mkdir stopped
+awk 'BEGIN { for (tick = 0; tick < 10000; tick++) print tick, tick }' > wide.trace
+"$PROGRAM" wide.trace -o stopped/out.ppm &
+while [ -z "$(ls -A stopped)" ]; do kill -0 $!; done
+kill $! || true
+if wait $! || [ -e stopped/out.ppm ]; then  # On a busy machine it may have finished first.
+  expect_picture stopped/out.ppm 10000 10006
+  rm stopped/out.ppm
+fi
+rmdir stopped
+
 # A million accesses to 2,000 pages over 10,000 ticks, most of which evict a page.
 awk 'BEGIN {
   for (tick = 0; tick < 10000; tick++) {
