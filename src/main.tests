@@ -5,6 +5,7 @@ import server/scenarios {
 }
 import sim
 import tasks
+import unix { SignalKind }
 import ./model
 
 const sample = "0 1 2 3\n3 1\n"
@@ -202,6 +203,34 @@ test "whatever fails, an earlier picture is kept or replaced whole" with scenari
   with_tool(() => {
     _ = saved_by("in --scale 2")
     check_all_or_nothing("in -o out")
+  })
+}
+
+test "whenever a signal comes, it ends the run and leaves only a whole picture" with scenarios {
+  signal = each(SignalKind.int, SignalKind.term, SignalKind.hup)
+  with_tool(() => {
+    later = saved_by("in")
+    earlier = saved_by("in --scale 2")
+    var was_stopped = false, has_finished = false
+    for delay in 0..30 {
+      write_file("out", earlier)
+      process = scenarios.start_command("in -o out")
+      _ = tasks.sleep(1ms * delay)
+      process.signal(signal)
+      code = process.wait_for_exit(1s)
+      names = main_host().edit_disk(disk => disk.files.keys().sorted())
+      expect names == ["in", "out"] and process.stderr() == ""
+      if code == 0 {
+        expect read_file_bytes("out") == later
+        has_finished = true
+      } else {
+        expect code == 128 + signal.number
+        expect read_file_bytes("out") == earlier or read_file_bytes("out") == later
+        was_stopped = true
+      }
+    }
+
+    expect was_stopped and has_finished
   })
 }
 
