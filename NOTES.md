@@ -33,4 +33,5 @@
 - A trace with no accesses is refused, and so is an `--out` that names the trace's file, even by a
   link, as `-o - >> file`, or when the trace is given as `- < file`.
 - A picture can be at most 2,147,483,647 pixels wide or high, which is what PPM readers accept.
-- A file is saved whole or not at all.
+- A file is saved whole or not at all, and Ctrl-C, SIGTERM and SIGHUP leave no part of one. After
+  SIGKILL or a power cut, a hidden `.saving~` file may stay until the next save to that name.

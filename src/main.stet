@@ -3,6 +3,8 @@ must only panic explicitly
 
 import cli
 import io
+import sockets
+import tasks
 import ./picture { Layout, Side }
 import ./strips
 import ./traces { Trace }
@@ -91,6 +93,24 @@ fn has_other_data(path: Path) -> Bool {
   stat.kind is :file and stat.size > 0 and io.open(path).read_exact(0, 2) != "P6".bytes
 }
 
+// Saves or prints what `fill` adds. Ctrl-C cancels a save, which then removes its unfinished file.
+fn save(out: Path?, fill: fn(fn([u8]) fails io.Error) fails io.Error) {
+  claim if succeeds { io.save_or_print returned _ }
+
+  // Signals aren't caught for a pipe or a device, which has nothing to remove, and may block.
+  path = out else return io.save_or_print(none, fill)
+  if io.stat(path) is some(stat) and stat.kind is not :file { return io.save_or_print(path, fill) }
+
+  (_, received) = sockets.until_signal([:int, :term, :hup], 5s, () => {
+    io.save_or_print(path, add => fill(piece => {
+      if not tasks.yield_now() { fail io.error(path, :canceled) }
+      add(piece)
+    }))
+  })
+
+  if received is some(signal) { Signals.exit_with_signal(signal) }
+}
+
 type NoAccesses {}
 type NotSaved { error: io.Error }
 
@@ -123,7 +143,7 @@ fn run(options: Options) {
     else fail cli.invalid("heatstrip", "--scale makes the picture too large for a PPM")
 
   strip = strips.replay(trace, settings, ticks)
-  io.save_or_print(out_path, add => picture.draw(strip, settings, layout, add)) catch error {
+  save(out_path, add => picture.draw(strip, settings, layout, add)) catch error {
     fail NotSaved { error }
   }
 }
@@ -136,6 +156,7 @@ fn main() -> u8 {
       traces.InvalidLine(line) =>
         io.report(1, "heatstrip: line {line.line_number}: {line.problem.message}")
       NoAccesses(_) => io.report(1, "heatstrip: the trace has no accesses")
+      NotSaved(failure) if failure.error.reason is :canceled => 3  // The signal then ends the run.
       NotSaved(failure) => io.report(3, "heatstrip: the picture wasn't saved: {failure.error}")
     }
   }

@@ -86,6 +86,10 @@ done
 # Output that's lost is reported.
 if [ -c /dev/full ]; then expect_exit 3 "$PROGRAM" "$example" -o - > /dev/full; fi
 
+# A pipe that's closed ends the run in the same way by either name.
+closed_pipe() { { "$PROGRAM" "$example" --scale 9 -o "$1" | true; } 2>&1; }
+test "$(closed_pipe /dev/stdout)" = "$(closed_pipe -)"
+
 # A run that's stopped as soon as it starts to save leaves no part of its 300 MB picture.
 mkdir stopped
 awk 'BEGIN { for (tick = 0; tick < 10000; tick++) print tick, tick }' > wide.trace
