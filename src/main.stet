@@ -129,6 +129,15 @@ fn run(options: Options) {
     }
   }
 
+  // It's drawn at the options' scale, with a row for every page of the trace.
+  claim before picture.draw(_, _, drawn_in, _) {
+    last Layout.of(_, rows, scale) returned some(laid_out)
+      and identical(drawn_in, laid_out)
+      and scale == options.scale
+      and last traces.parse(_) returned parsed
+      and rows == parsed.page_count
+  }
+
   // A run only succeeds if the whole picture was drawn and saved.
   claim if succeeds { io.save_or_print returned _ and picture.draw returned _ }
 

@@ -65,7 +65,10 @@ pub proof fn pages_through(trace: Trace, tick: Tick) {
 
 // The first tick from this one on that has an access.
 pub fn Trace.next_access(self, tick: Tick) -> Tick? {
-  claim if result is some(next) { next >= tick }
+  claim if result is some(next) {
+    next >= tick and any access in @accesses { access.tick == next }
+  }
+
   claim every access in @accesses {
     if access.tick >= tick { result is some(next) and next <= access.tick }
   }
