@@ -8,6 +8,9 @@
   black always means evicted.
 - **What may a piped trace's picture replace?** Only a PPM or an empty file, since any other could
   be the trace, as in `zcat x.gz | heatstrip - -o x.gz`. The alternative is to replace any file.
+- **Should a huge picture be refused?** The spec gives no limit, so only the PPM's applies. One
+  access at tick 100,000,000 takes 1.5 GB of memory and 2.1 GB of disk, and a Unix timestamp would
+  take 17 times that. The alternative is to refuse above some size unless `--ticks` is given.
 
 ## Rules that must always hold
 1. kswapd wakes when free pages fall below `low`, and goes back to sleep only when they reach

@@ -75,8 +75,8 @@ Around the simulation, it's also proved that:
 - Skipping idle ticks gives the same columns as stepping through them. A replay always ends, and
   never panics, unless memory runs out (src/strips.stet).
 - The watermarks are accepted just when `min <= low <= high <= size` and `min < size`. What's drawn
-  is the replay of the trace that was read, with the options' settings and ticks, and a run only
-  succeeds if drawing and saving did (src/main.stet).
+  is the replay of the trace that was read, with the options' settings, ticks and scale, and with
+  room for every page's row. A run only succeeds if drawing and saving did (src/main.stet).
 - A tick's top band gets kswapd's color just when it reclaimed a page, its thin band is red just
   when a fault stalled, and an evicted page gets black (src/palette.stet).
 - A picture's size is refused just when a PPM can't have it (src/picture.stet).
@@ -91,7 +91,9 @@ are left to tests:
 - Putting the cells in their places in the PPM. Every pixel is checked against a separate, simple
   model, for generated traces and for the example. So is every column of a 600-page zone's replay.
 - The defaults, which the tests read from the table above.
-- The exit codes, that a file is saved whole or not at all, and that it never replaces the trace.
+- The exit codes, and that the picture goes to `--out`, whole or not at all, even after Ctrl-C.
+- That saving never replaces the trace. The shell still can: `-o - > my.trace` empties that file
+  before heatstrip starts.
 - The exact number of stalls on a tick, which the picture doesn't show.
 
 Drawing checks at run time that each cell has a page and a color.
