@@ -108,6 +108,27 @@ test "options that make no sense are refused" with scenarios {
   })
 }
 
+fn too_large(size: Str) -> CommandResult {
+  refusal(
+    2,
+    "the picture would be {size} pixels, and the limit is 250000000 in all:"
+      + " lower --ticks or --scale (see --help)",
+  )
+}
+
+// A line of a trace that accesses this many pages.
+fn line_with(tick: Int, page_count: Int) -> Text {
+  "{tick}" + List.filled_by(page_count, page => " {page}").join("") + "\n"
+}
+
+// This --out can't be saved, so that a run that isn't refused doesn't go on to fill the disk.
+test "a trace whose ticks are a clock's milliseconds is refused" with scenarios {
+  with_tool(() => {
+    expect run_command("- -o missing/out", input: line_with(3_600_000, 300))
+      == too_large("3600001 by 306")
+  })
+}
+
 test "a bad trace is refused" with scenarios {
   with_tool(() => {
     expect run_command("- -o out", input: "0 1\n1 x")
