@@ -138,6 +138,13 @@ fn run(options: Options) {
       and rows == parsed.page_count
   }
 
+  // No tick is replayed, and nothing is saved or printed, for a picture that's too large.
+  claim before strips.replay(replayed, _, count) {
+    count * options.scale * (6 + replayed.page_count) * options.scale <= 250_000_000
+  }
+
+  claim before io.save_or_print(_, _) { strips.replay returned _ }
+
   // A run only succeeds if the whole picture was drawn and saved.
   claim if succeeds { io.save_or_print returned _ and picture.draw returned _ }
 

@@ -129,6 +129,31 @@ test "a trace whose ticks are a clock's milliseconds is refused" with scenarios 
   })
 }
 
+test "a picture is refused from the first tick that takes it over the limit" (pages: u8)
+    with scenarios {
+  page_count = 1 + Int(pages)
+  scale = sim.one_of([1, 2, 3, 10, 125, 900])
+  height = (6 + page_count) * scale
+  most_ticks = 250_000_000 / (height * scale)
+  has_ticks_option = Sim.below(2) == 0
+  with_tool(() => {
+    for ticks in [most_ticks, most_ticks + 1] {
+      result = if has_ticks_option {
+        run_command("- --scale {scale} --ticks {ticks} -o x/out", input: line_with(0, page_count))
+      } else {
+        run_command("- --scale {scale} -o x/out", input: line_with(ticks - 1, page_count))
+      }
+
+      if ticks == most_ticks {
+        // A picture that's allowed gets as far as the folder that's missing.
+        expect result == refusal(3, "the picture wasn't saved: \"x/out\": no such file or folder")
+      } else {
+        expect result == too_large("{ticks * scale} by {height}")
+      }
+    }
+  })
+}
+
 test "a bad trace is refused" with scenarios {
   with_tool(() => {
     expect run_command("- -o out", input: "0 1\n1 x")
