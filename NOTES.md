@@ -8,9 +8,9 @@
   black always means evicted.
 - **What may a piped trace's picture replace?** Only a PPM or an empty file, since any other could
   be the trace, as in `zcat x.gz | heatstrip - -o x.gz`. The alternative is to replace any file.
-- **Should a huge picture be refused?** The spec gives no limit, so only the PPM's applies. One
-  access at tick 100,000,000 takes 1.5 GB of memory and 2.1 GB of disk, and a Unix timestamp would
-  take 17 times that. The alternative is to refuse above some size unless `--ticks` is given.
+- **Should larger numbers get the message about a picture's size too?** A tick above 2,147,483,646,
+  such as a Unix time in milliseconds, is a mistake in the trace, even if `--ticks` would leave it
+  out. A `--ticks` or `--scale` above 2,147,483,647 is a bad option. Each is reported as that.
 
 ## Rules that must always hold
 1. kswapd wakes when free pages fall below `low`, and goes back to sleep only when they reach
@@ -21,6 +21,9 @@
 4. No page is evicted while an older one stays.
 5. Free pages never fall below `min`, and nothing is evicted that a watermark didn't call for.
 6. Skipping ticks in which nothing happens gives the same strip as stepping through them.
+7. A picture is refused for its size just when it would have more than 250,000,000 pixels, however
+   large the numbers are.
+8. A run that's refused writes nothing but its message.
 
 ## Other rules
 - The watermarks need `min <= low <= high <= size`, and `min < size`. If `low` equals `min`, kswapd
@@ -35,6 +38,9 @@
 - A page keeps its row even if `--ticks` ends the picture before its first access.
 - A trace with no accesses is refused, and so is an `--out` that names the trace's file, even by a
   link, as `-o - >> file`, or when the trace is given as `- < file`.
-- A picture can be at most 2,147,483,647 pixels wide or high, which is what PPM readers accept.
+- A picture that's too large is refused before any tick is replayed, in one line that gives its size
+  as `WIDTH by HEIGHT` and the limit in plain digits, and names `--ticks` and `--scale`. A bad
+  option, an `--out` that could be the trace, a mistake in the trace and a trace with no accesses
+  are reported first.
 - A file is saved whole or not at all, and Ctrl-C, SIGTERM and SIGHUP leave no part of one. After
   SIGKILL or a power cut, a hidden `.saving~` file may stay until the next save to that name.

@@ -35,6 +35,10 @@ a PPM or an empty file.
 
 Count ticks from 0, and don't use timestamps: every tick is drawn, at 3 bytes a pixel.
 
+A picture may have at most 250,000,000 pixels. That's its width times its height, with the bands and
+after `--scale`. A larger one is refused at once, and nothing is saved or printed. A trace with a
+far-off tick is still drawn if `--ticks` makes the picture small enough.
+
 ## The zone
 
 On each tick, resident pages age if a pass is due, then the accesses are made, and then kswapd
@@ -53,8 +57,8 @@ runs. An eviction takes the page of the oldest generation that has been idle lon
 | `--scale` | 1 | Pixels to a tick and to a page. |
 | `-o`, `--out` | | Where to save the picture, or `-` for standard output. |
 
-The exit code is 1 for a mistake in the trace, 2 for a bad option or a trace that can't be read,
-and 3 if the picture can't be saved.
+The exit code is 1 for a mistake in the trace, 2 for a bad option, a trace that can't be read or a
+picture that's too large, and 3 if the picture can't be saved.
 
 ## What's proved
 
@@ -79,7 +83,8 @@ Around the simulation, it's also proved that:
   room for every page's row. A run only succeeds if drawing and saving did (src/main.stet).
 - A tick's top band gets kswapd's color just when it reclaimed a page, its thin band is red just
   when a fault stalled, and an evicted page gets black (src/palette.stet).
-- A picture's size is refused just when a PPM can't have it (src/picture.stet).
+- A picture's size is refused just when it's over 250,000,000 pixels (src/picture.stet). No tick is
+  replayed for a larger picture, and no save or print of it begins (src/main.stet).
 
 ## What's only tested
 

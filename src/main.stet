@@ -5,7 +5,7 @@ import cli
 import io
 import sockets
 import tasks
-import ./picture { Layout, Side }
+import ./picture { Factor, Layout }
 import ./strips
 import ./traces { Trace }
 import ./zones { GenerationCount, Positive, Settings }
@@ -21,8 +21,8 @@ data Options {
   batch: Positive = 2,               // the most pages that kswapd evicts in a tick
   age_every: Positive = 8,           // ticks from one aging pass to the next
   generations: GenerationCount = 8,  // generations that a page ages through
-  ticks: Side?,                      // ticks to draw, if not up to the trace's last
-  scale: Side = 1,                   // pixels to a tick and to a page
+  ticks: Factor?,                    // ticks to draw, if not up to the trace's last
+  scale: Factor = 1,                 // pixels to a tick and to a page
 }
 
 Options is cli.Cli { trace as "TRACE", out as "-o --out FILE" }
@@ -131,7 +131,7 @@ fn run(options: Options) {
 
   // It's drawn at the options' scale, with a row for every page of the trace.
   claim before picture.draw(_, _, drawn_in, _) {
-    last Layout.of(_, rows, scale) returned some(laid_out)
+    last Layout.of(_, rows, scale) returned laid_out
       and identical(drawn_in, laid_out)
       and scale == options.scale
       and last traces.parse(_) returned parsed
@@ -153,15 +153,19 @@ fn run(options: Options) {
   (reader, source) = open_trace(options.trace.path())
   check_out(out_path, source) catch io.Error(error) { fail NotSaved { error } }
   trace = traces.parse(reader.read_all().utf8_lossy())
-  if trace.page_count == 0 { fail NoAccesses {} }
+  if trace.accesses.is_empty() { fail NoAccesses {} }
   ticks: Int = options.ticks else trace.length()
   layout = Layout.of(ticks, trace.page_count, options.scale)
-    else fail cli.invalid("heatstrip", "--scale makes the picture too large for a PPM")
-
   strip = strips.replay(trace, settings, ticks)
   save(out_path, add => picture.draw(strip, settings, layout, add)) catch error {
     fail NotSaved { error }
   }
+}
+
+fn size_message(size: picture.TooLarge) -> LogLine {
+  var message: LogLine = "the picture would be {size.width} by {size.height} pixels,"
+  message.add(" and the limit is {picture.max_pixels} in all: lower --ticks or --scale")
+  message
 }
 
 fn main() -> u8 {
@@ -172,6 +176,7 @@ fn main() -> u8 {
       traces.InvalidLine(line) =>
         io.report(1, "heatstrip: line {line.line_number}: {line.problem.message}")
       NoAccesses(_) => io.report(1, "heatstrip: the trace has no accesses")
+      picture.TooLarge(size) => cli.report(cli.invalid("heatstrip", size_message(size)))
       NotSaved(failure) if failure.error.reason is :canceled => 3  // The signal then ends the run.
       NotSaved(failure) => io.report(3, "heatstrip: the picture wasn't saved: {failure.error}")
     }

@@ -42,7 +42,7 @@ test "--ticks cuts a trace short or runs on after it, and --scale enlarges it" w
 test "each option sets its own part of the zone" with scenarios {
   text = "0 0 1 2 3 4 5 6 7 8 9 10\n8 11 12 13\n10 14 15\n39 0"
   settings = Settings { size: 9, min: 1, low: 2, high: 7, batch: 4, age_every: 5, generations: 6 }
-  layout = Layout.of(40, 16, 1) else panic("it's small")
+  layout = Layout.of(40, 16, 1)
   var expected = List<u8>()
   strip = strips.replay(traces.parse(text), settings, 40)
   picture.draw(strip, settings, layout, piece => expected.extend(piece))
@@ -94,7 +94,8 @@ table Mistake | arguments: Str               | message: Str {
   huge_zone   | "--size 9223372036854775807" | "--size must be at least 0, and not too large"
   no_batch    | "--batch 0"                  | "--batch must be at least 1"
   generations | "--generations 1"            | "--generations must be 2 to 64"
-  scale       | "--scale 1000000000"         | "--scale makes the picture too large for a PPM"
+  no_ticks    | "--ticks 0"                  | "--ticks must be 1 to 2147483647"
+  huge_scale  | "--scale 2147483648"         | "--scale must be 1 to 2147483647"
 }
 
 test "options that make no sense are refused" with scenarios {
@@ -151,6 +152,59 @@ test "a picture is refused from the first tick that takes it over the limit" (pa
         expect result == too_large("{ticks * scale} by {height}")
       }
     }
+  })
+}
+
+const timestamps = "0 1\n1700000000 1\n"
+
+table Oversize | input: Text              | options: Str                            | size: Str {
+  seconds      | timestamps               | ""                                      | "1700000001 by 7"
+  last_tick    | "2147483646 1"           | ""                                      | "2147483647 by 7"
+  milliseconds | line_with(3_600_000, 64) | ""                                      | "3600001 by 70"
+  one_tick     | "0 1 2 3 4"              | "--ticks 26 --scale 1000"               | "26000 by 10000"
+  one_pixel    | line_with(0, 35)         | "--ticks 6097561"                       | "6097561 by 41"
+  scale        | sample                   | "--scale 1000000000"                    | "4000000000 by 9000000000"
+  largest      | "0 1"                    | "--ticks 2147483647 --scale 2147483647" | "4611686014132420609 by 15032385529"
+}
+
+test "a picture that's too large gets its message, and nothing is written" with scenarios {
+  oversize = each(Oversize.all)
+  out = each("new", "earlier", "-", "missing/out")
+  with_tool(() => {
+    write_file("in", oversize.input)
+    write_file("earlier", "P6\n")
+    changes = main_host().edit_disk(disk => disk.changes_tried)
+    expect run_command("{each("in", "-")} {oversize.options} -o {out}", input: oversize.input)
+      == too_large(oversize.size)
+    expect main_host().edit_disk(disk => disk.changes_tried) == changes
+    expect read_file("earlier") == "P6\n" and read_file("new") is none
+  })
+}
+
+test "a picture of exactly 250,000,000 pixels is allowed" with scenarios {
+  with_tool(() => {
+    expect run_command("- --ticks 25 --scale 1000 -o x/out", input: "0 1 2 3 4")
+      == refusal(3, "the picture wasn't saved: \"x/out\": no such file or folder")
+  })
+}
+
+test "a trace with a far-off tick is drawn if --ticks makes its picture small" with scenarios {
+  with_tool(() => {
+    expect saved_by("- --ticks 10", timestamps) == saved_by("- --ticks 10", "0 1")
+  })
+}
+
+test "any other mistake is reported before a picture's size" with scenarios {
+  with_tool(() => {
+    write_file("far", timestamps)
+    expect run_command("far --min 9 -o out") == refusal(2, "--min 9 is above --low 8 (see --help)")
+    expect run_command("far -o far") == refusal(2, "--out is the trace (see --help)")
+    expect run_command("- -o far", input: timestamps)
+      == refusal(2, "--out isn't a PPM, and may be the trace (see --help)")
+    expect run_command("- -o out", input: "{timestamps}5 oops\n")
+      == refusal(1, "line 3: expected a page number, such as 42 or 0x2a")
+    expect run_command("- --ticks 2000000000 -o out", input: "# empty")
+      == refusal(1, "the trace has no accesses")
   })
 }
 

@@ -1,32 +1,44 @@
 // Draws a strip as a binary PPM.
 import ./palette { PageColors, Pixel }
 import ./strips { Strip }
+import ./traces
 import ./zones { Column, Settings }
 
 // The heights, in cells, of the two bands that are above the pages.
 const kswapd_rows = 4
 const stall_rows = 2
 
-// A length in pixels. PPM readers keep one in an i32.
-pub type Side = Int where 1 <= it <= 2_147_483_647
+// The most pixels that a picture may have, with the bands and after scaling.
+pub const max_pixels = 250_000_000
+
+// A number of ticks to draw, or a scale. Neither is larger than the longest trace's length.
+pub type Factor = Int where 1 <= it <= traces.max_ticks
 
 // A cell is one page on one tick, and is `scale` pixels square.
-pub type Layout { page_count: Size, scale: Side, width: Side, height: Side }
+pub type Layout { page_count: Size, scale: Factor, width: Side, height: Side }
 
-// Returns none if a PPM can't have that size.
-pub fn Layout.of(ticks: Int, page_count: Size, scale: Side) -> Layout? {
-  claim (result is not none)
-    == (1 <= ticks * scale < 1 << 31 and (6 + page_count) * scale < 1 << 31)
-  claim if result is some(layout) {
-    layout.width == ticks * scale
-      and layout.height == (6 + page_count) * scale
-      and layout.page_count == page_count
-      and layout.scale == scale
+type Side = Int where 1 <= it <= max_pixels
+
+// The size in pixels of a picture that was refused, which may not fit in an Int.
+pub data TooLarge { width: i128, height: i128 }
+
+pub fn Layout.of(ticks: Factor, page_count: Size, scale: Factor) -> Layout {
+  claim if ticks * scale * (6 + page_count) * scale > 250_000_000 {
+    fails TooLarge { width: ticks * scale, height: (6 + page_count) * scale }
+  } else {
+    succeeds
+      and result.width == ticks * scale
+      and result.height == (6 + page_count) * scale
+      and result.page_count == page_count
+      and result.scale == scale
   }
 
-  width = try Side.of(try ticks.checked_mul(scale))
-  height = try Side.of(try (kswapd_rows + stall_rows + page_count).checked_mul(scale))
-  Layout { page_count, scale, width, height }
+  width = i128(ticks) * scale
+  height = i128(kswapd_rows + stall_rows + page_count) * scale
+
+  // This divides, since the product may not fit even in an i128.
+  if width > max_pixels / height { fail TooLarge { width, height } }
+  Layout { page_count, scale, width: Int(width), height: Int(height) }
 }
 
 // Passes the file to `add` a row at a time, so that the whole picture is never in memory.
@@ -47,7 +59,7 @@ pub fn draw<E>(strip: Strip, settings: Settings, layout: Layout, add: fn([u8]) f
 // Draws `count` rows of cells that are all alike.
 fn draw_rows<E>(
   strip: Strip,
-  scale: Side,
+  scale: Factor,
   count: Int,
   add: fn([u8]) fails E,
   pixel_in: fn(Column) -> Pixel,

@@ -1,5 +1,3 @@
-import ./traces
-
 const settings = Settings {
   size: 3,
   min: 0,
@@ -22,9 +20,9 @@ table letter_for(color: u32) -> Str {
 }
 
 // Draws a trace's first 6 ticks, checks the header, and returns the rows with a letter a pixel.
-fn sketch(text: Str, scale: Side, header: Str) -> List<Text> {
+fn sketch(text: Str, scale: Factor, header: Str) -> List<Text> {
   trace = traces.parse(text)
-  layout = Layout.of(6, trace.page_count, scale) else panic("it's small")
+  layout = Layout.of(6, trace.page_count, scale)
   var file = List<u8>()
   draw(strips.replay(trace, settings, 6), settings, layout, piece => file.extend(piece))
   pixels = file.strip_prefix(header) else panic("the header is wrong")
@@ -53,10 +51,10 @@ test "a scale enlarges every cell" {
   expect rows == List<Text>.filled(12, "____________") + ["..0011111111", "..0011111111"]
 }
 
-test "a size that a PPM can't have is refused" {
-  expect Layout.of(0, 1, 1) is none
-  expect Layout.of(2_147_483_647, 1, 1) is not none
-  expect Layout.of(1_073_741_824, 1, 2) is none
-  expect Layout.of(1, 2_147_483_642, 1) is none
-  expect Layout.of(Int.max_value(), 1, 2) is none
+test "a size is refused just when it's over the limit, however large it is" {
+  expect Layout.of(25_000_000, 4, 1).width == 25_000_000
+  expect Layout.of(1, 249_999_994, 1).height == 250_000_000
+  expect Layout.of(1, 249_999_995, 1) fails TooLarge { width: 1, height: 250_000_001 }
+  expect Layout.of(1_073_741_824, 1, 2) fails TooLarge { width: 2_147_483_648, height: 14 }
+  expect Layout.of(2_147_483_647, 1 << 56, 2_147_483_647) fails TooLarge { .. }
 }

@@ -113,6 +113,14 @@ awk 'BEGIN {
 "$PROGRAM" busy.trace --size 1500 --min 20 --low 100 --high 400 --batch 120 -o busy.ppm
 expect_picture busy.ppm 10000 2006
 
+# A picture of exactly 250,000,000 pixels is printed whole, after its 19-byte header.
+ten_rows() { echo '0 1 2 3 4' | "$PROGRAM" - --ticks "$1" -o -; }
+test "$(ten_rows 25000000 | wc -c)" -eq $((19 + 250000000 * 3))
+
+# With one more tick, nothing is printed.
+expect_exit 2 ten_rows 25000001 > refused.ppm
+test ! -s refused.ppm
+
 # Five million ticks, nearly all of them idle.
 printf '0 1 2\n4999999 1\n' | "$PROGRAM" - -o idle.ppm
 expect_picture idle.ppm 5000000 8
