@@ -83,8 +83,8 @@ Around the simulation, it's also proved that:
   room for every page's row. A run only succeeds if drawing and saving did (src/main.stet).
 - A tick's top band gets kswapd's color just when it reclaimed a page, its thin band is red just
   when a fault stalled, and an evicted page gets black (src/palette.stet).
-- A picture's size is refused just when it's over 250,000,000 pixels (src/picture.stet). No tick is
-  replayed for a larger picture, and no save or print of it begins (src/main.stet).
+- A run is refused for its size just when its picture would have more than 250,000,000 pixels. No
+  tick is replayed for such a picture, and nothing of it is saved or printed (src/main.stet).
 
 ## What's only tested
 
@@ -96,6 +96,7 @@ are left to tests:
 - Putting the cells in their places in the PPM. Every pixel is checked against a separate, simple
   model, for generated traces and for the example. So is every column of a 600-page zone's replay.
 - The defaults, which the tests read from the table above.
+- The message for a picture that's too large, and that other mistakes are reported before it.
 - The exit codes, and that the picture goes to `--out`, whole or not at all, even after Ctrl-C.
 - That saving never replaces the trace. The shell still can: `-o - > my.trace` empties that file
   before heatstrip starts.

@@ -138,6 +138,13 @@ fn run(options: Options) {
       and rows == parsed.page_count
   }
 
+  // A run is refused for its size just when the picture that was asked for is too large.
+  claim (fails picture.TooLarge) == any traces.parse(_) returned parsed {
+    width = (options.ticks else parsed.length()) * options.scale
+    height = (6 + parsed.page_count) * options.scale
+    not parsed.accesses.is_empty() and width * height > 250_000_000
+  }
+
   // No tick is replayed, and nothing is saved or printed, for a picture that's too large.
   claim before strips.replay(replayed, _, count) {
     count * options.scale * (6 + replayed.page_count) * options.scale <= 250_000_000
