@@ -42,5 +42,6 @@
   as `WIDTH by HEIGHT` and the limit in plain digits, and names `--ticks` and `--scale`. A bad
   option, an `--out` that could be the trace, a mistake in the trace and a trace with no accesses
   are reported first.
+- SIGINT, SIGTERM or SIGHUP stops a save without drawing the rest of the picture.
 - A file is saved whole or not at all, and Ctrl-C, SIGTERM and SIGHUP leave no part of one. After
   SIGKILL or a power cut, a hidden `.saving~` file may stay until the next save to that name.

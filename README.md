@@ -98,6 +98,7 @@ are left to tests:
 - The defaults, which the tests read from the table above.
 - The message for a picture that's too large, and that other mistakes are reported before it.
 - The exit codes, and that the picture goes to `--out`, whole or not at all, even after Ctrl-C.
+- That Ctrl-C, SIGTERM or SIGHUP stops a save without drawing the rest of the picture.
 - That saving never replaces the trace. The shell still can: `-o - > my.trace` empties that file
   before heatstrip starts.
 - The exact number of stalls on a tick, which the picture doesn't show.

@@ -4,6 +4,7 @@ import server/scenarios {
   write_file,
 }
 import sim
+import system { FakeDisk }
 import tasks
 import unix { SignalKind }
 import ./model
@@ -332,6 +333,22 @@ test "whenever a signal comes, it ends the run and leaves only a whole picture" 
 
     expect was_stopped and has_finished
   })
+}
+
+// The rows are too small to reach the disk, whose calls would notice the signal themselves.
+test "a save takes no more rows after a signal"
+    with Signals = sockets.FakeSignals.new(), Fs, Disk, FileInfo, FileControl = FakeDisk.new() {
+  Signals.after(3500ms, each(SignalKind.int, SignalKind.term, SignalKind.hup))
+  var rows = 0
+  expect save("out", add => {
+    for _ in 0..10 {
+      _ = tasks.sleep(1s)  // This is the time that a row takes to draw.
+      add("row")
+      rows += 1
+    }
+  }) fails io.Error { reason: :canceled, .. }
+
+  expect rows == 3 and Fs.files.size == 0
 }
 
 test "two runs that save to one file at once leave one of their pictures" with scenarios {
