@@ -1,13 +1,6 @@
 # Notes
 
 ## Open questions about the spec
-- **What does `min` do?** The spec names it and gives it no rule. As in Linux, a fault that would
-  take free pages below `min` first evicts a page itself (direct reclaim).
-- **Is a column one pixel wide?** It is by default. `--scale` enlarges every cell.
-- **What color is a page before its first access?** It hasn't been evicted, so it's dark gray, and
-  black always means evicted.
-- **What may a piped trace's picture replace?** Only a PPM or an empty file, since any other could
-  be the trace, as in `zcat x.gz | heatstrip - -o x.gz`. The alternative is to replace any file.
 - **Should larger numbers get the message about a picture's size too?** A tick above 2,147,483,646,
   such as a Unix time in milliseconds, is a mistake in the trace, even if `--ticks` would leave it
   out. A `--ticks` or `--scale` above 2,147,483,647 is a bad option. Each is reported as that.
@@ -28,16 +21,20 @@
 ## Other rules
 - The watermarks need `min <= low <= high <= size`, and `min < size`. If `low` equals `min`, kswapd
   never wakes, and faults do all the evicting.
+- A fault that would take free pages below `min` first evicts a page itself (direct reclaim).
 - The zone starts empty. Aging passes fall on the multiples of `--age-every`.
 - kswapd looks at free pages once a tick, after the accesses. It starts evicting on the tick that it
   wakes, and the band covers that tick and the one on which it reaches `high`.
 - A column shows the end of its tick. So a page that's accessed and evicted in one tick is black.
 - A line of a trace ends at LF, CR LF or CR.
 - Accesses on the same tick are made in the order that they're written.
+- A cell is one pixel by default, and `--scale` enlarges every cell.
+- A page is dark gray before its first access, so black always means evicted.
 - The bands take the top 6 rows of cells: 4 for kswapd and 2 for stalls.
 - A page keeps its row even if `--ticks` ends the picture before its first access.
 - A trace with no accesses is refused, and so is an `--out` that names the trace's file, even by a
   link, as `-o - >> file`, or when the trace is given as `- < file`.
+- A piped trace's picture replaces only a PPM or an empty file, since any other could be the trace.
 - A picture that's too large is refused before any tick is replayed, in one line that gives its size
   as `WIDTH by HEIGHT` and the limit in plain digits, and names `--ticks` and `--scale`. A bad
   option, an `--out` that could be the trace, a mistake in the trace and a trace with no accesses

@@ -100,7 +100,7 @@ are left to tests:
 - The exit codes, and that the picture goes to `--out`, whole or not at all, even after Ctrl-C.
 - That Ctrl-C, SIGTERM or SIGHUP stops a save without drawing the rest of the picture.
 - That saving never replaces the trace. The shell still can: `-o - > my.trace` empties that file
-  before heatstrip starts.
+  before heatstrip starts, and `cat x | heatstrip - -o - >> x` adds the picture to the end of x.
 - The exact number of stalls on a tick, which the picture doesn't show.
 
 Drawing checks at run time that each cell has a page and a color.
