@@ -133,6 +133,7 @@ test "a trace whose ticks are a clock's milliseconds is refused" with scenarios 
 
 test "a picture is refused from the first tick that takes it over the limit" (pages: u8)
     with scenarios {
+  set_time_limit(120s)  // A picture that just fits is replayed, for up to 35 million ticks.
   page_count = 1 + Int(pages)
   scale = sim.one_of([1, 2, 3, 10, 125, 900])
   height = (6 + page_count) * scale
