@@ -1,9 +1,9 @@
 # Notes
 
 ## Open questions about the spec
-- **Should larger numbers get the message about a picture's size too?** A tick above 2,147,483,646,
-  such as a Unix time in milliseconds, is a mistake in the trace, even if `--ticks` would leave it
-  out. A `--ticks` or `--scale` above 2,147,483,647 is a bad option. Each is reported as that.
+- **Should `--report` be refused when `--out` is standard output by another name?** The ticket only
+  names `-o -`. `-o /dev/stdout` would mix the two in the same way, and `-o x > x` would lose the
+  report, so these are bad options too. A device, such as /dev/null, may take both.
 
 ## Rules that must always hold
 1. kswapd wakes when free pages fall below `low`, and goes back to sleep only when they reach
@@ -14,13 +14,21 @@
 4. No page is evicted while an older one stays.
 5. Free pages never fall below `min`, and nothing is evicted that a watermark didn't call for.
 6. Skipping ticks in which nothing happens gives the same strip as stepping through them.
-7. A picture is refused for its size just when it would have more than 250,000,000 pixels, however
-   large the numbers are.
+7. A picture is refused for its size just when the whole of it would have more than 250,000,000
+   pixels, however large the numbers are. A report alone has no such limit.
 8. A run that's refused writes nothing but its message.
+9. Each set's strip and numbers are just what its watermarks give alone, with or without a picture.
+10. Every page is accounted for: a set's faults equal reclaimed plus stalls plus resident, and its
+    bursts' `reclaimed` add up to the total's.
+11. A set's bursts never overlap, and cover just the ticks on which its top band is lit.
 
 ## Other rules
 - The watermarks need `min <= low <= high <= size`, and `min < size`. If `low` equals `min`, kswapd
   never wakes, and faults do all the evicting.
+- A `--vs` is three runs of decimal digits between commas, with no sign or space. Its watermarks
+  follow the same rule, and the message for a bad one gives the value as it was typed.
+- A tick above 2,147,483,646 is a mistake in the trace, even if `--ticks` would leave it out. A
+  `--ticks` or `--scale` above 2,147,483,647 is a bad option. Both hold for a report alone too.
 - A fault that would take free pages below `min` first evicts a page itself (direct reclaim).
 - The zone starts empty. Aging passes fall on the multiples of `--age-every`.
 - kswapd looks at free pages once a tick, after the accesses. It starts evicting on the tick that it
@@ -30,10 +38,11 @@
 - Accesses on the same tick are made in the order that they're written.
 - A cell is one pixel by default, and `--scale` enlarges every cell.
 - A page is dark gray before its first access, so black always means evicted.
-- The bands take the top 6 rows of cells: 4 for kswapd and 2 for stalls.
+- The bands take the top 6 rows of cells in each set's strip: 4 for kswapd and 2 for stalls.
 - A page keeps its row even if `--ticks` ends the picture before its first access.
 - A trace with no accesses is refused, and so is an `--out` that names the trace's file, even by a
   link, as `-o - >> file`, or when the trace is given as `- < file`.
+- A report to the trace's file, as by `--report >> file`, is refused before any picture is saved.
 - A piped trace's picture replaces only a PPM or an empty file, since any other could be the trace.
 - A picture that's too large is refused before any tick is replayed, in one line that gives its size
   as `WIDTH by HEIGHT` and the limit in plain digits, and names `--ticks` and `--scale`. A bad
@@ -42,3 +51,9 @@
 - SIGINT, SIGTERM or SIGHUP stops a save without drawing the rest of the picture.
 - A file is saved whole or not at all, and Ctrl-C, SIGTERM and SIGHUP leave no part of one. After
   SIGKILL or a power cut, a hidden `.saving~` file may stay until the next save to that name.
+- With `-o` and `--report`, the report is printed only after the picture is saved, and not at all if
+  a signal came during the save.
+- A report that can't be printed gets exit code 3, even if its reader just closed the pipe. A picture
+  that was saved before it stays.
+- A report alone spends no time on idle ticks, and its memory grows only with the accesses and the
+  sets.
