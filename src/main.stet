@@ -116,13 +116,12 @@ type NotSaved { error: io.Error }
 
 fn run(options: Options) {
   // What's drawn is the replay of the trace that was read, with the options' settings.
-  claim before picture.draw(drawn, drawn_with, _, _) {
-    any strips.replay(replayed, replayed_with, count) returned columns {
-      identical(drawn, columns)
-        and drawn_with == replayed_with
+  claim before picture.draw(drawn, _, _) {
+    any strips.replay_each(replayed, replayed_with, count) returned replays {
+      identical(drawn, replays)
         and last settings_from(given) returned chosen
         and identical(given, options)
-        and chosen == replayed_with
+        and replayed_with == [chosen]
         and last traces.parse(_) returned parsed
         and identical(parsed, replayed)
         and count == (options.ticks else replayed.length())
@@ -130,8 +129,8 @@ fn run(options: Options) {
   }
 
   // It's drawn at the options' scale, with a row for every page of the trace.
-  claim before picture.draw(_, _, drawn_in, _) {
-    last Layout.of(_, rows, scale) returned laid_out
+  claim before picture.draw(_, drawn_in, _) {
+    last Layout.of(_, rows, scale, _) returned laid_out
       and identical(drawn_in, laid_out)
       and scale == options.scale
       and last traces.parse(_) returned parsed
@@ -146,11 +145,11 @@ fn run(options: Options) {
   }
 
   // No tick is replayed, and nothing is saved or printed, for a picture that's too large.
-  claim before strips.replay(replayed, _, count) {
+  claim before strips.replay_each(replayed, _, count) {
     count * options.scale * (6 + replayed.page_count) * options.scale <= 250_000_000
   }
 
-  claim before io.save_or_print(_, _) { strips.replay returned _ }
+  claim before io.save_or_print(_, _) { strips.replay_each returned _ }
 
   // A run only succeeds if the whole picture was drawn and saved.
   claim if succeeds { io.save_or_print returned _ and picture.draw returned _ }
@@ -162,11 +161,9 @@ fn run(options: Options) {
   trace = traces.parse(reader.read_all().utf8_lossy())
   if trace.accesses.is_empty() { fail NoAccesses {} }
   ticks: Int = options.ticks else trace.length()
-  layout = Layout.of(ticks, trace.page_count, options.scale)
-  strip = strips.replay(trace, settings, ticks)
-  save(out_path, add => picture.draw(strip, settings, layout, add)) catch error {
-    fail NotSaved { error }
-  }
+  layout = Layout.of(ticks, trace.page_count, options.scale, 1)
+  replays = strips.replay_each(trace, [settings], ticks)
+  save(out_path, add => picture.draw(replays, layout, add)) catch error { fail NotSaved { error } }
 }
 
 fn size_message(size: picture.TooLarge) -> LogLine {

@@ -43,10 +43,10 @@ test "--ticks cuts a trace short or runs on after it, and --scale enlarges it" w
 test "each option sets its own part of the zone" with scenarios {
   text = "0 0 1 2 3 4 5 6 7 8 9 10\n8 11 12 13\n10 14 15\n39 0"
   settings = Settings { size: 9, min: 1, low: 2, high: 7, batch: 4, age_every: 5, generations: 6 }
-  layout = Layout.of(40, 16, 1)
+  layout = Layout.of(40, 16, 1, 1)
   var expected = List<u8>()
-  strip = strips.replay(traces.parse(text), settings, 40)
-  picture.draw(strip, settings, layout, piece => expected.extend(piece))
+  replays = strips.replay_each(traces.parse(text), [settings], 40)
+  picture.draw(replays, layout, piece => expected.extend(piece))
   with_tool(() => {
     options = "--size 9 --min 1 --low 2 --high 7 --batch 4 --age-every 5 --generations 6"
     expect saved_by("- {options}", text) == expected

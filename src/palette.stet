@@ -18,6 +18,7 @@ const untouched = pixel_of(srgb(0x2b2b2b))
 const evicted = pixel_of(black)
 const quiet_band = pixel_of(srgb(0x16263a))
 const stalled = pixel_of(srgb(0xff2d3d))
+pub const separator = pixel_of(srgb(0xffffff))
 
 fn pixel_of(color: Rgb) -> Pixel {
   [red, green, blue, _] = color.opaque().to_packed().le_bytes()

@@ -1,17 +1,20 @@
-// Draws a strip as a binary PPM.
+// Draws strips, one above another, as a binary PPM.
 import ./palette { PageColors, Pixel }
-import ./strips { Strip }
+import ./strips { Replay, Strip }
 import ./traces
-import ./zones { Column, Settings }
+import ./zones { Column }
 
 // The heights, in cells, of the two bands that are above the pages.
 const kswapd_rows = 4
 const stall_rows = 2
 
+// The height, in cells, of the gap between one strip and the next.
+const separator_rows = 2
+
 // The most pixels that a picture may have, with the bands and after scaling.
 pub const max_pixels = 250_000_000
 
-// A number of ticks to draw, or a scale. Neither is larger than the longest trace's length.
+// A number of ticks or strips to draw, or a scale. None is larger than the longest trace's length.
 pub type Factor = Int where 1 <= it <= traces.max_ticks
 
 // A cell is one page on one tick, and is `scale` pixels square.
@@ -22,19 +25,25 @@ type Side = Int where 1 <= it <= max_pixels
 // The size in pixels of a picture that was refused, which may not fit in an Int.
 pub data TooLarge { width: i128, height: i128 }
 
-pub fn Layout.of(ticks: Factor, page_count: Size, scale: Factor) -> Layout {
-  claim if ticks * scale * (6 + page_count) * scale > 250_000_000 {
-    fails TooLarge { width: ticks * scale, height: (6 + page_count) * scale }
+// The height in pixels of a whole picture.
+pub spec fn height_of(page_count: Int, scale: Int, strip_count: Int) -> Int {
+  (strip_count * (6 + page_count) + (strip_count - 1) * 2) * scale
+}
+
+pub fn Layout.of(ticks: Factor, page_count: Size, scale: Factor, strip_count: Factor) -> Layout {
+  claim if ticks * scale * height_of(page_count, scale, strip_count) > 250_000_000 {
+    fails TooLarge { width: ticks * scale, height: height_of(page_count, scale, strip_count) }
   } else {
     succeeds
       and result.width == ticks * scale
-      and result.height == (6 + page_count) * scale
+      and result.height == height_of(page_count, scale, strip_count)
       and result.page_count == page_count
       and result.scale == scale
   }
 
   width = i128(ticks) * scale
-  height = i128(kswapd_rows + stall_rows + page_count) * scale
+  strip_rows = i128(kswapd_rows + stall_rows + page_count)
+  height = (strip_rows * strip_count + separator_rows * (strip_count - 1)) * scale
 
   // This divides, since the product may not fit even in an i128.
   if width > max_pixels / height { fail TooLarge { width, height } }
@@ -42,10 +51,23 @@ pub fn Layout.of(ticks: Factor, page_count: Size, scale: Factor) -> Layout {
 }
 
 // Passes the file to `add` a row at a time, so that the whole picture is never in memory.
-pub fn draw<E>(strip: Strip, settings: Settings, layout: Layout, add: fn([u8]) fails E) {
-  require strip.size * layout.scale == layout.width
+pub fn draw<E>(replays: [Replay], layout: Layout, add: fn([u8]) fails E) {
+  require every replay in replays { replay.strip.size * layout.scale == layout.width }
 
   add("P6\n{layout.width} {layout.height}\n255\n")
+  for at, replay in replays {
+    if at > 0 {
+      draw_rows(replay.strip, layout.scale, separator_rows, add, _ => palette.separator)
+    }
+
+    draw_strip(replay, layout, add)
+  }
+}
+
+fn draw_strip<E>(replay: Replay, layout: Layout, add: fn([u8]) fails E) {
+  require replay.strip.size * layout.scale == layout.width
+
+  Replay { settings, strip } = replay
   draw_rows(strip, layout.scale, kswapd_rows, add, column => palette.kswapd_pixel(column, settings))
   draw_rows(strip, layout.scale, stall_rows, add, column => palette.stall_pixel(column))
   colors = PageColors.new(settings.generations)

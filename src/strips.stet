@@ -9,6 +9,19 @@ pub type Strip = List<Frozen<Column>>
 
 pub type TickCount = Int where 0 <= it <= traces.max_ticks
 
+// A strip, and the settings that gave it.
+pub data Replay { settings: Settings, strip: Strip }
+
+// Replays the trace in a fresh zone for each set of watermarks.
+pub fn replay_each(trace: Trace, sets: [Settings], ticks: TickCount) -> List<Replay> {
+  claim result.size == sets.size
+  claim every at, settings in sets {
+    result[at].settings == settings and identical(result[at].strip, replay(trace, settings, ticks))
+  }
+
+  sets.map(settings => Replay { settings, strip: replay(trace, settings, ticks) })
+}
+
 // Steps through every tick. This defines the strip, and the program runs `replay` in its place.
 pub fn plain_replay(trace: Trace, settings: Settings, ticks: TickCount) -> Strip {
   claim result.size == ticks
