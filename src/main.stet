@@ -18,6 +18,7 @@ data Options {
   min: Size = 4,                     // faults evict pages themselves to keep this many free
   low: Size = 8,                     // kswapd wakes when fewer pages than this are free
   high: Size = 20,                   // kswapd sleeps when this many pages are free
+  vs: List<Text>,                    // other watermarks to compare with those
   batch: Positive = 2,               // the most pages that kswapd evicts in a tick
   age_every: Positive = 8,           // ticks from one aging pass to the next
   generations: GenerationCount = 8,  // generations that a page ages through
@@ -25,7 +26,9 @@ data Options {
   scale: Factor = 1,                 // pixels to a tick and to a page
 }
 
-Options is cli.Cli { trace as "TRACE", out as "-o --out FILE" }
+Options is cli.Cli {
+  trace as "TRACE", out as "-o --out FILE", vs as "--vs MIN,LOW,HIGH"
+}
 
 // The messages give the values, since some of them may be defaults that the user didn't type.
 fn settings_from(options: Options) -> Settings {
@@ -56,6 +59,58 @@ fn settings_from(options: Options) -> Settings {
   }
 
   Settings { size, min, low, high, batch, age_every, generations }
+}
+
+// Reads a value of --vs.
+fn parse_watermarks(value: Str) -> (Int, Int, Int)? {
+  [min, low, high] = value.split(',').list() else return none
+  (try min.parse_digits(10), try low.parse_digits(10), try high.parse_digits(10))
+}
+
+// The first set's settings, with the watermarks in a value of --vs.
+fn with_watermarks(first: Settings, value: Str) -> Settings {
+  claim succeeds
+    == (parse_watermarks(value) is some((min, low, high))
+      and 0 <= min <= low <= high <= first.size
+      and min < first.size)
+  claim if succeeds { is_variation(result, first, value) }
+
+  (min, low, high) = parse_watermarks(value) else fail cli.invalid(
+    "heatstrip",
+    "--vs {value} must be MIN,LOW,HIGH, in decimal and up to --size",
+  )
+
+  size = first.size
+  if not (0 <= min <= low <= high <= size and min < size) {
+    fail cli.invalid(
+      "heatstrip",
+      "--vs {value} needs MIN <= LOW <= HIGH <= {size} and MIN < {size}",
+    )
+  }
+
+  Settings { ..first, min, low, high }
+}
+
+// A set has the watermarks in its value of --vs, and is otherwise like the first.
+spec fn is_variation(set: Settings, first: Settings, value: Str) -> Bool {
+  parse_watermarks(value) is some((min, low, high))
+    and (set.min, set.low, set.high) == (min, low, high)
+    and (set.size, set.batch, set.age_every, set.generations)
+      == (first.size, first.batch, first.age_every, first.generations)
+}
+
+// The settings for each set of watermarks, in order.
+fn sets_from(options: Options) -> List<Settings> {
+  claim if succeeds {
+    result.size == 1 + options.vs.size
+      and result[0] == settings_from(options)
+      and every at, value in options.vs { is_variation(result[at + 1], result[0], value) }
+  }
+
+  first = settings_from(options)
+  var sets: List<Settings> = [first]
+  for value in options.vs { sets.push(with_watermarks(first, value)) }
+  sets
 }
 
 // Also says which file the trace is in. That's none for a stream, which could come from any file.
@@ -115,24 +170,25 @@ type NoAccesses {}
 type NotSaved { error: io.Error }
 
 fn run(options: Options) {
-  // What's drawn is the replay of the trace that was read, with the options' settings.
+  // What's drawn is the replay of the trace that was read, with each of the options' sets.
   claim before picture.draw(drawn, _, _) {
     any strips.replay_each(replayed, replayed_with, count) returned replays {
       identical(drawn, replays)
-        and last settings_from(given) returned chosen
+        and last sets_from(given) returned chosen
         and identical(given, options)
-        and replayed_with == [chosen]
+        and replayed_with == chosen
         and last traces.parse(_) returned parsed
         and identical(parsed, replayed)
         and count == (options.ticks else replayed.length())
     }
   }
 
-  // It's drawn at the options' scale, with a row for every page of the trace.
+  // It's drawn at the options' scale, with room for every set and every page of the trace.
   claim before picture.draw(_, drawn_in, _) {
-    last Layout.of(_, rows, scale, _) returned laid_out
+    last Layout.of(_, rows, scale, strip_count) returned laid_out
       and identical(drawn_in, laid_out)
       and scale == options.scale
+      and strip_count == 1 + options.vs.size
       and last traces.parse(_) returned parsed
       and rows == parsed.page_count
   }
@@ -140,13 +196,15 @@ fn run(options: Options) {
   // A run is refused for its size just when the picture that was asked for is too large.
   claim (fails picture.TooLarge) == any traces.parse(_) returned parsed {
     width = (options.ticks else parsed.length()) * options.scale
-    height = (6 + parsed.page_count) * options.scale
+    height = picture.height_of(parsed.page_count, options.scale, 1 + options.vs.size)
     not parsed.accesses.is_empty() and width * height > 250_000_000
   }
 
   // No tick is replayed, and nothing is saved or printed, for a picture that's too large.
-  claim before strips.replay_each(replayed, _, count) {
-    count * options.scale * (6 + replayed.page_count) * options.scale <= 250_000_000
+  claim before strips.replay_each(replayed, replayed_with, count) {
+    count * options.scale
+        * picture.height_of(replayed.page_count, options.scale, replayed_with.size)
+      <= 250_000_000
   }
 
   claim before io.save_or_print(_, _) { strips.replay_each returned _ }
@@ -154,15 +212,16 @@ fn run(options: Options) {
   // A run only succeeds if the whole picture was drawn and saved.
   claim if succeeds { io.save_or_print returned _ and picture.draw returned _ }
 
-  settings = settings_from(options)
+  sets = sets_from(options)
   out_path = options.out.path()
   (reader, source) = open_trace(options.trace.path())
   check_out(out_path, source) catch io.Error(error) { fail NotSaved { error } }
   trace = traces.parse(reader.read_all().utf8_lossy())
   if trace.accesses.is_empty() { fail NoAccesses {} }
   ticks: Int = options.ticks else trace.length()
-  layout = Layout.of(ticks, trace.page_count, options.scale, 1)
-  replays = strips.replay_each(trace, [settings], ticks)
+  strip_count = Factor.of(sets.size) else panic("no command line holds billions of options")
+  layout = Layout.of(ticks, trace.page_count, options.scale, strip_count)
+  replays = strips.replay_each(trace, sets, ticks)
   save(out_path, add => picture.draw(replays, layout, add)) catch error { fail NotSaved { error } }
 }
 

@@ -71,6 +71,36 @@ test "every pixel of the saved picture matches the model" (bursts: u8) with scen
   })
 }
 
+fn vs_options_for(sets: [Settings]) -> Text {
+  sets.map(set => " --vs {set.min},{set.low},{set.high}").join("")
+}
+
+// A PPM's pixels, without its header.
+fn pixels_of(file: [u8]) -> [u8] {
+  var rest = file
+  for _ in 0..3 {
+    rest = rest.cut('\n').1 else panic("the header has three lines")
+  }
+
+  rest
+}
+
+test "each set's strip is the picture that its watermarks give alone" (bursts: u8) with scenarios {
+  accesses = model.any_accesses(1 + bursts % 12)
+  sets = model.any_sets()
+  ticks = 1 + Sim.below(60)
+  scale = 1 + Sim.below(3)
+  text = accesses.map(access => "{access.tick} {access.page}\n").join("")
+  with_tool(() => {
+    shared = "- --ticks {ticks} --scale {scale}"
+    alone = sets.map(set => copy pixels_of(saved_by("{shared} {options_for(set)}", text)))
+    width = ticks * scale
+    stacked = alone.join(List.filled(2 * scale * width * 3, u8(255)))
+    expect saved_by("{shared} {options_for(sets[0])}{vs_options_for(sets[1..])}", text)
+      == concat(["P6\n{width} {stacked.size / (width * 3)}\n255\n", stacked])
+  })
+}
+
 test "a page keeps its row if --ticks ends the picture before its first access" with scenarios {
   with_tool(() => {
     file = saved_by("- --ticks 1", "0 5\n1 4")
@@ -107,6 +137,36 @@ test "options that make no sense are refused" with scenarios {
     }
 
     expect read_file_bytes("out") is none
+  })
+}
+
+test "a --vs that isn't three decimal numbers between commas is refused" with scenarios {
+  values = [
+    "4,8", "4,8,20,", ",8,20", "4,8,20,30", "4,,20", "4;8;20", "-0,8,20", "+4,8,20", "4,8,0x14",
+    "4,8,2.0", "4,8,99999999999999999999",
+  ]
+
+  with_tool(() => {
+    for value in values {
+      expect run_command("in -o out --vs 4,8,20 --vs {value}") == refusal(
+        2,
+        "--vs \"{value}\" must be MIN,LOW,HIGH, in decimal and up to --size (see --help)",
+      )
+    }
+
+    expect read_file_bytes("out") is none
+  })
+}
+
+test "a --vs that breaks the rule for watermarks is refused, with its value" with scenarios {
+  with_tool(() => {
+    for value in ["9,8,20", "4,21,20", "4,8,31", "30,30,30", "04,8,031"] {
+      expect run_command("in -o out --size 30 --vs {value}")
+        == refusal(2, "--vs \"{value}\" needs MIN <= LOW <= HIGH <= 30 and MIN < 30 (see --help)")
+    }
+
+    expect read_file_bytes("out") is none
+    _ = saved_by("in --size 30 --vs 0,0,0 --vs 29,30,30 --vs 04,08,020")
   })
 }
 
@@ -166,6 +226,7 @@ table Oversize | input: Text              | options: Str                        
   one_tick     | "0 1 2 3 4"              | "--ticks 26 --scale 1000"               | "26000 by 10000"
   one_pixel    | line_with(0, 35)         | "--ticks 6097561"                       | "6097561 by 41"
   scale        | sample                   | "--scale 1000000000"                    | "4000000000 by 9000000000"
+  two_sets     | "0 1 2 3 4"              | "--vs 4,24,48 --ticks 12 --scale 1000"  | "12000 by 22000"
   largest      | "0 1"                    | "--ticks 2147483647 --scale 2147483647" | "4611686014132420609 by 15032385529"
 }
 

@@ -122,6 +122,20 @@ pub fn any_settings() -> Settings {
   }
 }
 
+// From one to four sets that differ only in their watermarks, and are sometimes the same.
+pub fn any_sets() -> List<Settings> {
+  first = any_settings()
+  var sets: List<Settings> = [first]
+  for _ in 0..Sim.below(4) {
+    least = Sim.below(first.size)
+    low = least + Sim.below(first.size - least + 1)
+    high = low + Sim.below(first.size - low + 1)
+    sets.push(if Sim.below(5) == 0 { first } else { Settings { ..first, min: least, low, high } })
+  }
+
+  sets
+}
+
 // Bursts of accesses, with short and long gaps between them.
 pub fn any_accesses(bursts: Int) -> List<Access> {
   var accesses = List<Access>(), tick = 0
