@@ -8,6 +8,7 @@ import ./zones { Column, Settings }
 // Every rule holds on this tick. Before the first, kswapd is asleep and no page has been touched.
 pub spec fn hold_on(tick: Tick, strip: [Frozen<Column>], trace: Trace, settings: Settings) -> Bool {
   column = strip[tick].value
+  is_pass_due = tick % settings.age_every == 0
   was_awake = tick > 0 and stays_awake(strip[tick - 1].value, settings)
   before = if tick > 0 {
     strip[tick - 1].pages
@@ -19,7 +20,7 @@ pub spec fn hold_on(tick: Tick, strip: [Frozen<Column>], trace: Trace, settings:
     and spares_pages(column.pages, column.free, settings)
     and obeys_watermarks(was_awake, column, settings)
     and evicts_only_when_due(before, column, trace.accesses_at(tick), settings)
-    and ages_in_order(before, column.pages, tick, trace.accesses_at(tick), settings)
+    and ages_in_order(before, column.pages, is_pass_due, trace.accesses_at(tick), settings)
     and keeps_recent(column.pages, trace.pages_before(tick + 1))
 }
 
@@ -86,25 +87,25 @@ pub spec fn evicts_only_when_due(
 pub spec fn generation_due(
   before: [Page],
   page: Int,
-  tick: Int,
+  is_pass_due: Bool,
   accesses: [Access],
   settings: Settings,
 ) -> Int? {
   if any access in accesses { access.page == page } { return 0 }
   some(:resident(was)) = before.get(page) else return none
-  if tick % settings.age_every == 0 { min(was + 1, settings.generations - 1) } else { Int(was) }
+  if is_pass_due { min(was + 1, settings.generations - 1) } else { Int(was) }
 }
 
 // Each page has the generation that it's due, or else was evicted while no older page stayed.
 pub spec fn ages_in_order(
   before: [Page],
   after: [Page],
-  tick: Int,
+  is_pass_due: Bool,
   accesses: [Access],
   settings: Settings,
 ) -> Bool {
   after.size == before.size and every page in 0..after.size {
-    if generation_due(before, page, tick, accesses, settings) is some(due) {
+    if generation_due(before, page, is_pass_due, accesses, settings) is some(due) {
       match after[page] {
         :resident(now) => now == due
         :evicted => every other in after {

@@ -28,6 +28,14 @@ pub data Column {
 // Whether kswapd was awake for any part of the tick. It always evicts something if it is.
 pub fn Column.kswapd_ran(self) -> Bool { @reclaimed > 0 }
 
+// What a tick's accesses and kswapd did.
+pub data Activity {
+  faults: Size,
+  refaults: Size,
+  stalls: Size,
+  reclaimed: List<Size>,  // The pages that kswapd evicted.
+}
+
 pub type Zone {
   pub readonly settings: Settings,
   pub readonly table: PageTable,
@@ -75,17 +83,37 @@ pub fn Zone.step(edit self, tick: Tick, accesses: [Access]) -> Column {
   claim rules.obeys_watermarks(old @is_kswapd_awake, result, @settings)
   claim @is_kswapd_awake == rules.stays_awake(result, @settings)
   claim rules.evicts_only_when_due(old @table.pages, result, accesses, @settings)
-  claim rules.ages_in_order(old @table.pages, result.pages, tick, accesses, @settings)
+  claim rules.ages_in_order(
+    old @table.pages,
+    result.pages,
+    tick % @settings.age_every == 0,
+    accesses,
+    @settings,
+  )
   claim @table.uses == old @table.uses + accesses.map(access => access.page)
   claim if accesses.is_empty() and (old self).rests_on(tick) {
     identical(self, old self) and identical(result, @idle_column())
   }
 
   if tick % @settings.age_every == 0 { @table.age() }
-  var stalls = 0
+  activity = @advance(accesses)
+  Column {
+    pages: @table.pages,
+    free: @free,
+    reclaimed: activity.reclaimed.size,
+    stalls: activity.stalls,
+  }
+}
+
+// Runs the rest of a tick: its accesses, and then kswapd. Unlike an aging pass or a column, this
+// doesn't visit every page.
+pub fn Zone.advance(edit self, accesses: [Access]) -> Activity {
+  require every access in accesses { 0 <= access.page < @table.pages.size }
+
+  var faults = 0, refaults = 0, stalls = 0
   spec room = @settings.size - @settings.min
   for at, access in accesses {
-    invariant rules.ages_in_order(old @table.pages, @table.pages, tick, accesses[..at], @settings)
+    invariant rules.ages_in_order(old @table.pages, @table.pages, false, accesses[..at], @settings)
 
     // Until the first stall, every page that's wanted is resident. After it, `room` of them are.
     invariant resident_count(@table.pages)
@@ -98,12 +126,14 @@ pub fn Zone.step(edit self, tick: Tick, accesses: [Access]) -> Column {
     }
 
     proof rules.wanted_after(old @table.pages, accesses, at)
+    if @table.pages[access.page] is not :resident(_) { faults += 1 }
+    if @table.pages[access.page] is :evicted { refaults += 1 }
     if @access(access.page) { stalls += 1 }
   }
 
   reclaimed = @run_kswapd()
   proof rules.kept_or_lost(old @table.pages, @table.pages, accesses)
-  Column { pages: @table.pages, free: @free, reclaimed, stalls }
+  Activity { faults, refaults, stalls, reclaimed }
 }
 
 // Returns true if the access stalled, since it needed a page and only `min` were free.
@@ -124,20 +154,23 @@ fn Zone.access(edit self, page: Size) -> Bool {
   must_stall
 }
 
-// Returns the number of pages that kswapd evicted.
-fn Zone.run_kswapd(edit self) -> Size {
-  claim (result > 0) == (old @is_kswapd_awake or old @free < @settings.low)
-  claim @is_kswapd_awake == (result > 0 and @free < @settings.high)
-  claim @free == old @free + result
-  claim if result > 0 { result == min(@settings.batch, @settings.high - old @free) }
+// Returns the pages that kswapd evicted.
+fn Zone.run_kswapd(edit self) -> List<Size> {
+  claim (result.size > 0) == (old @is_kswapd_awake or old @free < @settings.low)
+  claim @is_kswapd_awake == (result.size > 0 and @free < @settings.high)
+  claim @free == old @free + result.size
+  claim if result.size > 0 {
+    result.size == min(@settings.batch, @settings.high - old @free)
+  }
 
-  if not @needs_kswapd() { return 0 }
+  if not @needs_kswapd() { return [] }
   count = min(@settings.batch, @settings.high - @free)
+  var evicted = List<Size>()
   for _ in 0..count {
-    _ = @table.evict_oldest()
+    evicted.push(@table.evict_oldest())
     @free += 1
   }
 
   @is_kswapd_awake = @free < @settings.high
-  count
+  evicted
 }
