@@ -2,6 +2,7 @@
 import sim
 import ./aging { Page }
 import ./palette { PageColors, Pixel }
+import ./reports { Burst, Report }
 import ./traces { Access }
 import ./zones { Column, Settings }
 
@@ -11,14 +12,17 @@ type Model {
   resident: List<(Int, Int)> = [],  // Pages and their generations, in order of last use.
   seen: Set<Int> = Set(),
   is_awake: Bool = false,
+  events: List<(Int, Event)> = [],  // All that has happened, in order, with its tick.
 }
+
+type Event = accessed(Int) | faulted | refaulted | stalled | woke(Int) | reclaimed(Int) | slept
 
 fn Model.free(self) -> Int { @settings.size - @resident.size }
 
-fn Model.evict(edit self) {
+fn Model.evict(edit self) -> Int {
   oldest = @resident.map(entry => entry.1).max() else panic("nothing is resident")
   at = @resident.find_where(entry => entry.1 == oldest) else panic("it was just found")
-  _ = @resident.remove(at)
+  @resident.remove(at).0
 }
 
 fn Model.step(edit self, tick: Int, accesses: [Access], rows: [Int]) -> Column {
@@ -28,9 +32,16 @@ fn Model.step(edit self, tick: Int, accesses: [Access], rows: [Int]) -> Column {
 
   var stalls = 0, reclaimed = 0
   for access in accesses.filter(each => each.tick == tick) {
+    @events.push((tick, :accessed(access.page)))
+    if not @resident.any(entry => entry.0 == access.page) {
+      @events.push((tick, :faulted))
+      if @seen.has(access.page) { @events.push((tick, :refaulted)) }
+    }
+
     @resident.retain(entry => entry.0 != access.page)
     if @free() - 1 < @settings.min {
-      @evict()
+      _ = @evict()
+      @events.push((tick, :stalled))
       stalls += 1
     }
 
@@ -38,11 +49,19 @@ fn Model.step(edit self, tick: Int, accesses: [Access], rows: [Int]) -> Column {
     @seen.add(access.page)
   }
 
-  if @free() < @settings.low { @is_awake = true }
+  if @free() < @settings.low and not @is_awake {
+    @is_awake = true
+    @events.push((tick, :woke(@free())))
+  }
+
   while @is_awake and reclaimed < @settings.batch {
-    @evict()
+    page = @evict()
+    @events.push((tick, :reclaimed(page)))
     reclaimed += 1
-    if @free() >= @settings.high { @is_awake = false }
+    if @free() >= @settings.high {
+      @is_awake = false
+      @events.push((tick, :slept))
+    }
   }
 
   generations = Map.of_pairs(@resident)
@@ -60,6 +79,38 @@ pub fn columns(accesses: [Access], settings: Settings, ticks: Int) -> List<Colum
   var model = Model { settings }, all = List<Column>()
   for tick in 0..ticks { all.push(model.step(tick, accesses, rows)) }
   all
+}
+
+// Steps through every tick, with its aging, and then reads the numbers off the events.
+pub fn report(accesses: [Access], settings: Settings, ticks: Int) -> Report {
+  var model = Model { settings }, bursts = List<Burst>()
+  for tick in 0..ticks { _ = model.step(tick, accesses, []) }
+  events = model.events
+  for start, (first, event) in events {
+    :woke(free) = event else continue
+    sleep = events[start..].first_where(later => later.1 is :slept)
+    last: Int = sleep?.0 else ticks - 1
+    var burst = Burst { first, last, free, is_unfinished: sleep is none }
+    for at, (tick, during) in events {
+      if not (first <= tick <= last) { continue }
+      if during is :stalled { burst.stalls += 1 }
+      :reclaimed(page) = during else continue
+      burst.reclaimed += 1
+      if events[at..].any(later => later.1 == :accessed(page)) { burst.returned += 1 }
+    }
+
+    bursts.push(burst)
+  }
+
+  Report {
+    bursts,
+    accesses: events.count(entry => entry.1 is :accessed(_)),
+    faults: events.count(entry => entry.1 is :faulted),
+    refaults: events.count(entry => entry.1 is :refaulted),
+    stalls: events.count(entry => entry.1 is :stalled),
+    reclaimed: events.count(entry => entry.1 is :reclaimed(_)),
+    resident: model.resident.size,
+  }
 }
 
 // Checks every pixel of a PPM against the model's columns and README.md's key to the colors. The

@@ -1,0 +1,101 @@
+// The numbers for one set of watermarks: kswapd's bursts, and the totals.
+import ./aging
+import ./strips { TickCount }
+import ./traces { Tick, Trace }
+import ./zones { Activity, Settings, Zone }
+
+// The ticks from the one on which kswapd wakes to the one on which it reaches `high`.
+pub data Burst {
+  first: Tick,
+  last: Tick,
+  free: Size,  // What kswapd found on waking.
+  reclaimed: Size = 0,
+  returned: Size = 0,  // The evictions that were followed by an access to their page.
+  stalls: Size = 0,
+  is_unfinished: Bool = true,
+}
+
+pub data Report {
+  bursts: List<Burst> = [],
+  accesses: Size = 0,
+  faults: Size = 0,
+  refaults: Size = 0,
+  stalls: Size = 0,
+  reclaimed: Size = 0,
+  resident: Size = 0,
+}
+
+// Replays the trace in a fresh zone. It makes no aging passes, which would cost time on idle ticks.
+// They change no number, since the page that has been idle longest is always among the oldest.
+pub fn replay(trace: Trace, settings: Settings, ticks: TickCount) -> Report {
+  last_ticks = last_access_ticks(trace, ticks)
+  var zone = Zone.new(settings, trace.page_count), report = Report {}, tick = 0
+  while tick < ticks {
+    accesses = trace.accesses_at(tick)
+    if accesses.is_empty() and not zone.is_kswapd_awake {
+      tick = trace.next_access(tick) else ticks
+      continue
+    }
+
+    activity = zone.advance(accesses)
+    report.accesses += accesses.size
+    report.faults += activity.faults
+    report.refaults += activity.refaults
+    report.stalls += activity.stalls
+    report.reclaimed += activity.reclaimed.size
+    if not activity.reclaimed.is_empty() {
+      // kswapd runs after the tick's accesses, so only a later tick's can bring a page back.
+      returned = activity.reclaimed.count(page => last_ticks[page] > tick)
+      add_to_burst(edit report.bursts, tick, zone, activity, returned)
+    }
+
+    tick += 1
+  }
+
+  report.resident = aging.resident_count(zone.table.pages)
+  report
+}
+
+// For each page, the last of these ticks on which it's accessed, or -1 if there's none.
+fn last_access_ticks(trace: Trace, ticks: TickCount) -> List<Int> {
+  var last_ticks = List.filled(trace.page_count, -1)
+  for access in trace.accesses {
+    if access.tick < ticks { last_ticks[access.page] = access.tick }
+  }
+
+  last_ticks
+}
+
+// Adds a tick on which kswapd worked to the burst that's under way, or else to a new one.
+fn add_to_burst(
+  edit bursts: List<Burst>,
+  tick: Tick,
+  zone: Zone,
+  activity: Activity,
+  returned: Size,
+) {
+  if bursts.last()?.is_unfinished != true {
+    bursts.push(Burst { first: tick, last: tick, free: zone.free - activity.reclaimed.size })
+  }
+
+  edit burst = bursts[bursts.size - 1]
+  burst.last = tick
+  burst.reclaimed += activity.reclaimed.size
+  burst.returned += returned
+  burst.stalls += activity.stalls
+  burst.is_unfinished = zone.is_kswapd_awake
+}
+
+// A heading for the set with this number, a line for each burst, and the total.
+pub fn Report.text(self, number: Int, settings: Settings) -> Text {
+  var text = "set {number}: min {settings.min}, low {settings.low}, high {settings.high}\n"
+  for burst in @bursts {
+    text.add("burst {burst.first}-{burst.last}: free {burst.free}, reclaimed {burst.reclaimed},")
+    text.add(" returned {burst.returned}, stalls {burst.stalls}")
+    text.add(if burst.is_unfinished { ", unfinished\n" } else { "\n" })
+  }
+
+  text.add("total: accesses {@accesses}, faults {@faults}, refaults {@refaults}, stalls {@stalls},")
+  text.add(" bursts {@bursts.size}, reclaimed {@reclaimed}, resident {@resident}\n")
+  text
+}

@@ -1,0 +1,75 @@
+import random
+import sim
+import ./model { any_accesses, any_settings }
+import ./traces { Access }
+
+const small = Settings { size: 6, min: 1, low: 2, high: 4, batch: 2, age_every: 8, generations: 8 }
+
+fn expect_same_as_model(accesses: [Access], settings: Settings, ticks: TickCount) {
+  expect replay(Trace.new(accesses), settings, ticks) == model.report(accesses, settings, ticks)
+}
+
+test "a report matches the model, whether it ends before the trace or after" (bursts: u8) {
+  accesses = any_accesses(bursts % 32)
+  length = Trace.new(accesses).length()
+  expect_same_as_model(accesses, any_settings(), max(length + Sim.below(40) - 30, 0))
+}
+
+test "a report matches the model for every small set of watermarks, wherever it ends" {
+  trace = traces.parse("0 0 1 2\n1 3 0\n2 4 5 6 7 4\n3 1\n10 2 3\n11 0 7 6\n14 5")
+  for size in 1..=6 {
+    for high in 0..=size {
+      for low in 0..=high {
+        for least in 0..=min(low, size - 1) {
+          settings = Settings {
+            size,
+            min: least,
+            low,
+            high,
+            batch: 1,
+            age_every: 3,
+            generations: 3,
+          }
+
+          for ticks in 1..=22 { expect_same_as_model(trace.accesses, settings, ticks) }
+        }
+      }
+    }
+  }
+}
+
+test "a report on a large zone matches the model" {
+  settings = Settings { ..small, size: 600, min: 20, low: 90, high: 300, batch: each(7, 130) }
+  var accesses = List<Access>(), rng = random.new(1)
+  for tick in List.filled_by(60, at => if at < 30 { at } else { at + 100 }) {
+    count = if tick % 10 == 9 { 400 } else { 20 }
+    for _ in 0..count { accesses.push(Access { tick, page: rng.below(900) << 40 }) }
+  }
+
+  rng.shuffle(edit accesses)
+  expect_same_as_model(accesses, settings, 170)
+  bursts = replay(Trace.new(accesses), settings, 170).bursts
+  expect bursts.size > 1 and bursts.any(burst => burst.stalls > 0 and burst.returned > 0)
+}
+
+test "a burst that's short of high after the last tick is unfinished" {
+  trace = traces.parse("0 1 2 3\n4 4 5\n9 1")
+  expect replay(trace, small, 5).bursts
+    == [Burst { first: 4, last: 4, free: 1, reclaimed: 2, is_unfinished: true }]
+  expect replay(trace, small, 6).bursts
+    == [Burst { first: 4, last: 5, free: 1, reclaimed: 3, is_unfinished: false }]
+}
+
+test "a page only counts as returned if it's accessed within the ticks" {
+  trace = traces.parse("0 1 2 3\n4 4 5\n9 1")
+  expect replay(trace, small, 9).bursts[0].returned == 0
+  expect replay(trace, small, 10).bursts[0].returned == 1
+}
+
+test "a burst can start on the very last tick that a trace may have" {
+  report = replay(traces.parse("2147483646 1 2 3 4 5"), small, 2_147_483_647)
+  expect report.text(7, small)
+    == "set 7: min 1, low 2, high 4\n"
+      + "burst 2147483646-2147483646: free 1, reclaimed 2, returned 0, stalls 0, unfinished\n"
+      + "total: accesses 5, faults 5, refaults 0, stalls 0, bursts 1, reclaimed 2, resident 3\n"
+}
