@@ -1,4 +1,4 @@
-// The command: it reads a trace, replays it, and saves the picture.
+// The command: it reads a trace, replays it, and saves the picture or prints the report.
 must only panic explicitly
 
 import cli
@@ -6,14 +6,16 @@ import io
 import sockets
 import tasks
 import ./picture { Factor, Layout }
-import ./strips
+import ./reports
+import ./strips { TickCount }
 import ./traces { Trace }
 import ./zones { GenerationCount, Positive, Settings }
 
 // Replays a page-access trace through a memory zone, and draws each page's age on each tick.
 data Options {
   trace: cli.FileOrDash,             // lines of "TICK PAGE..."
-  out: cli.FileOrDash,               // where to save the PPM
+  out: cli.FileOrDash?,              // where to save the PPM, which is optional with --report
+  report: Bool,                      // print each set's bursts and totals
   size: Size = 64,                   // pages in the zone
   min: Size = 4,                     // faults evict pages themselves to keep this many free
   low: Size = 8,                     // kswapd wakes when fewer pages than this are free
@@ -22,12 +24,19 @@ data Options {
   batch: Positive = 2,               // the most pages that kswapd evicts in a tick
   age_every: Positive = 8,           // ticks from one aging pass to the next
   generations: GenerationCount = 8,  // generations that a page ages through
-  ticks: Factor?,                    // ticks to draw, if not up to the trace's last
+  ticks: Factor?,                    // ticks to replay, if not up to the trace's last
   scale: Factor = 1,                 // pixels to a tick and to a page
 }
 
 Options is cli.Cli {
   trace as "TRACE", out as "-o --out FILE", vs as "--vs MIN,LOW,HIGH"
+}
+
+fn check_outputs(options: Options) {
+  if options.out is none and not options.report { fail cli.invalid("heatstrip", "--out is needed") }
+  if options.report and options.out is some(out) and out.file() is none {
+    fail cli.invalid("heatstrip", "--out is standard output, which --report needs")
+  }
 }
 
 // The messages give the values, since some of them may be defaults that the user didn't type.
@@ -166,8 +175,17 @@ fn save(out: Path?, fill: fn(fn([u8]) fails io.Error) fails io.Error) {
   if received is some(signal) { Signals.exit_with_signal(signal) }
 }
 
+// Only one set's numbers are in memory at a time.
+fn print_report(trace: Trace, sets: [Settings], ticks: TickCount) {
+  for at, settings in sets {
+    if at > 0 { io.write_stdout("\n") }
+    io.write_stdout(reports.replay(trace, settings, ticks).text(at + 1, settings))
+  }
+}
+
 type NoAccesses {}
 type NotSaved { error: io.Error }
+type NotPrinted { error: io.Error }
 
 fn run(options: Options) {
   // What's drawn is the replay of the trace that was read, with each of the options' sets.
@@ -197,7 +215,7 @@ fn run(options: Options) {
   claim (fails picture.TooLarge) == any traces.parse(_) returned parsed {
     width = (options.ticks else parsed.length()) * options.scale
     height = picture.height_of(parsed.page_count, options.scale, 1 + options.vs.size)
-    not parsed.accesses.is_empty() and width * height > 250_000_000
+    options.out is not none and not parsed.accesses.is_empty() and width * height > 250_000_000
   }
 
   // No tick is replayed, and nothing is saved or printed, for a picture that's too large.
@@ -209,20 +227,33 @@ fn run(options: Options) {
 
   claim before io.save_or_print(_, _) { strips.replay_each returned _ }
 
-  // A run only succeeds if the whole picture was drawn and saved.
-  claim if succeeds { io.save_or_print returned _ and picture.draw returned _ }
+  // A run with --out only succeeds if the whole picture was drawn and saved.
+  claim if succeeds and options.out is not none {
+    io.save_or_print returned _ and picture.draw returned _
+  }
 
+  check_outputs(options)
   sets = sets_from(options)
-  out_path = options.out.path()
   (reader, source) = open_trace(options.trace.path())
-  check_out(out_path, source) catch io.Error(error) { fail NotSaved { error } }
+  if options.out is some(out) {
+    check_out(out.path(), source) catch io.Error(error) { fail NotSaved { error } }
+  }
+
   trace = traces.parse(reader.read_all().utf8_lossy())
   if trace.accesses.is_empty() { fail NoAccesses {} }
   ticks: Int = options.ticks else trace.length()
-  strip_count = Factor.of(sets.size) else panic("no command line holds billions of options")
-  layout = Layout.of(ticks, trace.page_count, options.scale, strip_count)
-  replays = strips.replay_each(trace, sets, ticks)
-  save(out_path, add => picture.draw(replays, layout, add)) catch error { fail NotSaved { error } }
+  if options.out is some(out) {
+    strip_count = Factor.of(sets.size) else panic("no command line holds billions of options")
+    layout = Layout.of(ticks, trace.page_count, options.scale, strip_count)
+    replays = strips.replay_each(trace, sets, ticks)
+    save(out.path(), add => picture.draw(replays, layout, add)) catch error {
+      fail NotSaved { error }
+    }
+  }
+
+  if options.report {
+    print_report(trace, sets, ticks) catch error { fail NotPrinted { error } }
+  }
 }
 
 fn size_message(size: picture.TooLarge) -> LogLine {
@@ -242,6 +273,7 @@ fn main() -> u8 {
       picture.TooLarge(size) => cli.report(cli.invalid("heatstrip", size_message(size)))
       NotSaved(failure) if failure.error.reason is :canceled => 3  // The signal then ends the run.
       NotSaved(failure) => io.report(3, "heatstrip: the picture wasn't saved: {failure.error}")
+      NotPrinted(failure) => io.report(3, "heatstrip: the report wasn't printed: {failure.error}")
     }
   }
 

@@ -425,6 +425,155 @@ test "two runs that save to one file at once leave one of their pictures" with s
   })
 }
 
+// Runs the command on a trace, which is in the file t and on standard input, and checks its report.
+fn expect_report(arguments: Str, trace: Str, report: Str) {
+  write_file("t", trace)
+  expect run_command(arguments, input: trace) == CommandResult { stdout: "{report}\n" }
+}
+
+test "a report alone gives a heading, the bursts and the total" with scenarios {
+  with_tool(() => {
+    expect_report(
+      "- --report --size 6 --min 1 --low 2 --high 4",
+      "0 1 2 3\n4 4 5\n9 1\n",
+      """
+        set 1: min 1, low 2, high 4
+        burst 4-5: free 1, reclaimed 3, returned 1, stalls 0
+        total: accesses 6, faults 6, refaults 1, stalls 0, bursts 1, reclaimed 3, resident 3
+        """,
+    )
+  })
+}
+
+test "a report has each set in order, and comes with the picture" with scenarios {
+  with_tool(() => {
+    expect_report(
+      "t --report -o a.ppm --size 6 --min 1 --low 2 --high 3 --ticks 10" + " --vs 1,1,1 --vs 0,4,5",
+      "0 1 2 3 4\n2 5 6\n6 1 4 3\n",
+      """
+        set 1: min 1, low 2, high 3
+        burst 2-2: free 1, reclaimed 2, returned 1, stalls 1
+        burst 6-6: free 1, reclaimed 2, returned 0, stalls 0
+        total: accesses 9, faults 8, refaults 2, stalls 1, bursts 2, reclaimed 4, resident 3
+
+        set 2: min 1, low 1, high 1
+        total: accesses 9, faults 7, refaults 1, stalls 2, bursts 0, reclaimed 0, resident 5
+
+        set 3: min 0, low 4, high 5
+        burst 0-1: free 2, reclaimed 3, returned 2, stalls 0
+        burst 2-2: free 3, reclaimed 2, returned 1, stalls 0
+        burst 6-7: free 2, reclaimed 3, returned 0, stalls 0
+        total: accesses 9, faults 9, refaults 3, stalls 0, bursts 3, reclaimed 8, resident 1
+        """,
+    )
+
+    expect read_file_bytes("a.ppm") is some(file) and file.starts_with("P6\n10 40\n")
+  })
+}
+
+test "waking on the next tick starts a new burst, and later accesses count for nothing"
+    with scenarios {
+  with_tool(() => {
+    expect_report(
+      "t --report --size 4 --min 0 --low 2 --high 3 --ticks 3",
+      "0 1 2 3\n1 4 5\n2 1 6 7 8\n3 2\n",
+      """
+        set 1: min 0, low 2, high 3
+        burst 0-0: free 1, reclaimed 2, returned 1, stalls 0
+        burst 1-1: free 1, reclaimed 2, returned 0, stalls 0
+        burst 2-2: free 0, reclaimed 2, returned 0, stalls 1, unfinished
+        total: accesses 9, faults 9, refaults 1, stalls 1, bursts 3, reclaimed 6, resident 2
+        """,
+    )
+  })
+}
+
+test "a page that a burst evicts twice can return twice" with scenarios {
+  with_tool(() => {
+    expect_report(
+      "t --report --size 3 --min 1 --low 2 --high 3 --batch 1 --ticks 6",
+      "0 1 2\n1 1\n2 2\n3 1\n4 3 4 5 3\n",
+      """
+        set 1: min 1, low 2, high 3
+        burst 0-5: free 1, reclaimed 6, returned 3, stalls 3
+        total: accesses 9, faults 9, refaults 4, stalls 3, bursts 1, reclaimed 6, resident 0
+        """,
+    )
+  })
+}
+
+test "a report alone has no pixel limit, and skips idle ticks" with scenarios {
+  with_tool(() => {
+    expect_report(
+      "t --report --size 6 --min 1 --low 2 --high 4 --vs 1,3,3",
+      "0 1 2 3\n1700000000 4 5\n2147483646 1\n",
+      """
+        set 1: min 1, low 2, high 4
+        burst 1700000000-1700000001: free 1, reclaimed 3, returned 1, stalls 0
+        total: accesses 6, faults 6, refaults 1, stalls 0, bursts 1, reclaimed 3, resident 3
+
+        set 2: min 1, low 3, high 3
+        burst 1700000000-1700000000: free 1, reclaimed 2, returned 1, stalls 0
+        burst 2147483646-2147483646: free 2, reclaimed 1, returned 0, stalls 0
+        total: accesses 6, faults 6, refaults 1, stalls 0, bursts 2, reclaimed 3, resident 3
+        """,
+    )
+  })
+}
+
+test "each set's numbers are the model's for it alone, with or without a picture" (bursts: u8)
+    with scenarios {
+  accesses = model.any_accesses(1 + bursts % 12)
+  sets = model.any_sets()
+  ticks = 1 + Sim.below(60)
+  text = accesses.map(access => "{access.tick} {access.page}\n").join("")
+  expected =
+    List.filled_by(sets.size, at => model.report(accesses, sets[at], ticks).text(at + 1, sets[at]))
+  with_tool(() => {
+    arguments = "- --ticks {ticks} {options_for(sets[0])}{vs_options_for(sets[1..])}"
+    for out in ["", " -o both"] {
+      expect run_command("{arguments} --report{out}", input: text)
+        == CommandResult { stdout: expected.join("\n") }
+    }
+
+    expect read_file_bytes("both") == saved_by(arguments, text)
+  })
+}
+
+test "a run needs a picture or a report, and can't print both" with scenarios {
+  with_tool(() => {
+    expect run_command("in") == refusal(2, "--out is needed (see --help)")
+    expect run_command("in --vs 4,24,48") == refusal(2, "--out is needed (see --help)")
+    expect run_command("in --report -o -")
+      == refusal(2, "--out is standard output, which --report needs (see --help)")
+  })
+}
+
+test "a picture that's refused or isn't saved means no report" with scenarios {
+  with_tool(() => {
+    write_file("t", "0 1 2 3 4\n")
+    expect run_command("t --vs 4,24,48 --ticks 12 --scale 1000 --report -o a.ppm")
+      == too_large("12000 by 22000")
+    expect run_command("t --report -o t") == refusal(2, "--out is the trace (see --help)")
+    write_file("t", "0 1\n")
+    expect run_command("t --report --vs 4,24,48 -o missing/a.ppm")
+      == refusal(3, "the picture wasn't saved: \"missing/a.ppm\": no such file or folder")
+  })
+}
+
+test "a bad --vs or a bad trace means no report, and the --vs is reported first" with scenarios {
+  with_tool(() => {
+    write_file("t", "0 1\n5 oops\n")
+    expect run_command("t --report --vs 4,24,48 --vs 4,24,70")
+      == refusal(2, "--vs \"4,24,70\" needs MIN <= LOW <= HIGH <= 64 and MIN < 64 (see --help)")
+    expect run_command("t --report")
+      == refusal(1, "line 2: expected a page number, such as 42 or 0x2a")
+    expect run_command("- --report", input: "# empty") == refusal(1, "the trace has no accesses")
+    expect run_command("- --report --ticks 1", input: "0 1\n2147483647 1")
+      == refusal(1, "line 2: expected a tick from 0 to 2147483646")
+  })
+}
+
 const readme: [u8] = embed "../README.md"
 const example: [u8] = embed "../examples/server.trace"
 
