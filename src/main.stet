@@ -32,10 +32,12 @@ Options is cli.Cli {
   trace as "TRACE", out as "-o --out FILE", vs as "--vs MIN,LOW,HIGH"
 }
 
+const out_is_stdout: LogLine = "--out is standard output, which --report needs"
+
 fn check_outputs(options: Options) {
   if options.out is none and not options.report { fail cli.invalid("heatstrip", "--out is needed") }
   if options.report and options.out is some(out) and out.file() is none {
-    fail cli.invalid("heatstrip", "--out is standard output, which --report needs")
+    fail cli.invalid("heatstrip", out_is_stdout)
   }
 }
 
@@ -146,6 +148,20 @@ fn check_out(out: Path?, source: io.Stat?) {
   }
 }
 
+// Fails if printing the report could damage the trace that's in `source`, or if the picture would
+// go to the same place. A device such as /dev/null can take both.
+fn check_stdout(out: Path?, source: io.Stat?) {
+  stdout = stdout_stat() else return
+  if source is some(file) and stdout.is_same_file(file) {
+    fail cli.invalid("heatstrip", "standard output is the trace")
+  }
+
+  path = out else return
+  if stdout.kind is not :char_device and io.stat(path) is some(stat) and stat.is_same_file(stdout) {
+    fail cli.invalid("heatstrip", out_is_stdout)
+  }
+}
+
 // Standard output is already open, so it can be printed to even where it can't be looked up.
 fn stdout_stat() -> io.Stat? {
   io.stat("/dev/stdout") catch _ { none }
@@ -237,6 +253,10 @@ fn run(options: Options) {
   (reader, source) = open_trace(options.trace.path())
   if options.out is some(out) {
     check_out(out.path(), source) catch io.Error(error) { fail NotSaved { error } }
+  }
+
+  if options.report {
+    check_stdout(options.out?.path(), source) catch io.Error(error) { fail NotSaved { error } }
   }
 
   trace = traces.parse(reader.read_all().utf8_lossy())

@@ -83,8 +83,37 @@ for way in by_name redirected descriptor; do
   done
 done
 
-# Output that's lost is reported.
-if [ -c /dev/full ]; then expect_exit 3 "$PROGRAM" "$example" -o - > /dev/full; fi
+# Nor is a report added to the trace, and the picture that would come with it isn't saved.
+for file in own.trace hard.trace soft.trace; do
+  expect_exit 2 "$PROGRAM" own.trace --report >> "$file"
+  expect_exit 2 "$PROGRAM" - --report < own.trace >> "$file"
+  expect_exit 2 "$PROGRAM" own.trace --report -o unsaved.ppm >> "$file"
+  cmp own.trace "$example"
+  test ! -e unsaved.ppm
+done
+
+# A report may go to any other file, but not to the picture's by any name, unless that's a device.
+"$PROGRAM" "$example" --report > default.txt
+"$PROGRAM" "$example" --report -o again.ppm | cmp - default.txt
+"$PROGRAM" "$example" --report -o /dev/null > /dev/null
+for out in - /dev/stdout shared; do
+  expect_exit 2 "$PROGRAM" "$example" --report -o "$out" > shared
+  test ! -s shared
+done
+test "$("$PROGRAM" "$example" --report -o /dev/stdout || echo $?)" = 2
+
+# Output that's lost is reported. A picture that was saved before its report was lost stays.
+if [ -c /dev/full ]; then
+  expect_exit 3 "$PROGRAM" "$example" -o - > /dev/full
+  expect_exit 3 "$PROGRAM" "$example" --report > /dev/full
+  expect_exit 3 "$PROGRAM" "$example" --report -o kept.ppm > /dev/full
+  cmp kept.ppm default.ppm
+fi
+
+# This report is larger than any pipe holds, so it's cut short when its reader leaves.
+awk 'BEGIN { for (tick = 0; tick < 100000; tick++) print tick, tick }' > bursts.trace
+{ "$PROGRAM" bursts.trace --report --high 8 || echo $? > code; } | true
+test "$(cat code)" -eq 3
 
 # A pipe that's closed ends the run in the same way by either name.
 closed_pipe() { { "$PROGRAM" "$example" --scale 9 -o "$1" | true; } 2>&1; }
