@@ -188,7 +188,11 @@ fn save(out: Path?, fill: fn(fn([u8]) fails io.Error) fails io.Error) {
     }))
   })
 
-  if received is some(signal) { Signals.exit_with_signal(signal) }
+  // The signal only ends the run once main returns, so fail, or a report would still be printed.
+  if received is some(signal) {
+    Signals.exit_with_signal(signal)
+    fail io.error(path, :canceled)
+  }
 }
 
 // Only one set's numbers are in memory at a time.

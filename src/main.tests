@@ -574,6 +574,34 @@ test "a bad --vs or a bad trace means no report, and the --vs is reported first"
   })
 }
 
+test "no report is printed after a signal, even if it comes as the save ends" with scenarios {
+  signal = each(SignalKind.int, SignalKind.term, SignalKind.hup)
+  with_tool(() => {
+    report = run_command("in --report").stdout
+    var was_stopped_once_saved = false, has_finished = false
+    for delay in 0..30 {
+      write_file("out", "")
+      process = scenarios.start_command("in -o out --report")
+      _ = tasks.sleep(1ms * delay)
+      printed = process.stdout()  // A signal may also come after the save, and the report.
+      process.signal(signal)
+      code = process.wait_for_exit(1s)
+      is_saved = read_file_bytes("out")?.size != 0
+      if code == 0 {
+        expect is_saved and process.stdout() == report
+        has_finished = true
+      } else {
+        expect code == 128 + signal.number
+          and process.stdout() == printed
+          and process.stderr() == ""
+        if is_saved and printed == "" { was_stopped_once_saved = true }
+      }
+    }
+
+    expect was_stopped_once_saved and has_finished
+  })
+}
+
 const readme: [u8] = embed "../README.md"
 const example: [u8] = embed "../examples/server.trace"
 
