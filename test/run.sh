@@ -157,3 +157,18 @@ expect_picture idle.ppm 5000000 8
 # At its last tick, page 1 has just been accessed, and page 2 is still in the oldest generation.
 test "$(tail -c 15000003 idle.ppm | od -An -N3 -tx1 | tr -d ' ')" = fff3b0
 test "$(tail -c 3 idle.ppm | od -An -tx1 | tr -d ' ')" = 4b2a9c
+
+# Two strips and the rows between them, one tick short of too large, and then with that tick.
+two_sets() { echo '0 1 2 3 4' | "$PROGRAM" - --vs 4,24,48 --ticks "$1" -o -; }
+test "$(two_sets 11363636 | wc -c)" -eq $((19 + 11363636 * 22 * 3))
+expect_exit 2 two_sets 11363637
+
+# A report on a million pages over two billion ticks, with an aging pass due on each. It would take
+# far longer than a script may if it stepped through the ticks, or visited every page on a busy one.
+awk 'BEGIN { for (at = 0; at < 2000000; at++) print at * 1000, at % 1000000 }' > long.trace
+"$PROGRAM" long.trace --report --age-every 1 --generations 64 --ticks 2147483647 --size 500000 \
+  --min 0 --low 1 --high 100000 --batch 1000 --vs 7,7,7 > long.txt
+test "$(grep -c '^burst .*: free 0, reclaimed 100000, .*, stalls 0$' long.txt)" -eq 16
+faults='total: accesses 2000000, faults 2000000, refaults 1000000'
+test "$(grep '^total' long.txt)" = "$faults, stalls 0, bursts 16, reclaimed 1600000, resident 400000
+$faults, stalls 1500007, bursts 0, reclaimed 0, resident 499993"
