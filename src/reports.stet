@@ -28,16 +28,38 @@ pub data Report {
 // Replays the trace in a fresh zone. It makes no aging passes, which would cost time on idle ticks.
 // They change no number, since the page that has been idle longest is always among the oldest.
 pub fn replay(trace: Trace, settings: Settings, ticks: TickCount) -> Report {
+  claim result.accesses == trace.pages_before(ticks).size
+  claim result.refaults <= result.faults <= result.accesses
+
+  // Every page is accounted for.
+  claim result.faults == result.reclaimed + result.stalls + result.resident
+  claim result.bursts.sum(burst => burst.reclaimed) == result.reclaimed
+  claim every burst in result.bursts {
+    burst.returned <= burst.reclaimed <= result.reclaimed and burst.stalls <= result.stalls
+  }
+
   last_ticks = last_access_ticks(trace, ticks)
   var zone = Zone.new(settings, trace.page_count), report = Report {}, tick = 0
   while tick < ticks {
+    invariant 0 <= tick <= ticks
+    invariant zone.settings == settings and zone.table.pages.size == trace.page_count
+    invariant zone.table.uses == trace.pages_before(tick)
+    invariant report.refaults <= report.faults <= report.accesses == zone.table.uses.size
+    invariant report.faults == report.reclaimed + report.stalls + settings.size - zone.free
+    invariant report.bursts.sum(burst => burst.reclaimed) == report.reclaimed
+    invariant every burst in report.bursts {
+      burst.returned <= burst.reclaimed <= report.reclaimed and burst.stalls <= report.stalls
+    }
+
     accesses = trace.accesses_at(tick)
     if accesses.is_empty() and not zone.is_kswapd_awake {
-      tick = trace.next_access(tick) else ticks
+      next_access: Int = trace.next_access(tick) else ticks
+      tick = min(next_access, ticks)
       continue
     }
 
     activity = zone.advance(accesses)
+    proof traces.pages_through(trace, tick)
     report.accesses += accesses.size
     report.faults += activity.faults
     report.refaults += activity.refaults
@@ -58,6 +80,8 @@ pub fn replay(trace: Trace, settings: Settings, ticks: TickCount) -> Report {
 
 // For each page, the last of these ticks on which it's accessed, or -1 if there's none.
 fn last_access_ticks(trace: Trace, ticks: TickCount) -> List<Int> {
+  claim result.size == trace.page_count
+
   var last_ticks = List.filled(trace.page_count, -1)
   for access in trace.accesses {
     if access.tick < ticks { last_ticks[access.page] = access.tick }
@@ -67,7 +91,7 @@ fn last_access_ticks(trace: Trace, ticks: TickCount) -> List<Int> {
 }
 
 // Adds a tick on which kswapd worked to the burst that's under way, or else to a new one.
-fn add_to_burst(
+inline fn add_to_burst(
   edit bursts: List<Burst>,
   tick: Tick,
   zone: Zone,

@@ -97,6 +97,11 @@ pub fn Zone.step(edit self, tick: Tick, accesses: [Access]) -> Column {
 
   if tick % @settings.age_every == 0 { @table.age() }
   activity = @advance(accesses)
+  @column(activity)
+}
+
+// The column for the tick that has just run.
+pub fn Zone.column(self, activity: Activity) -> Column {
   Column {
     pages: @table.pages,
     free: @free,
@@ -109,6 +114,19 @@ pub fn Zone.step(edit self, tick: Tick, accesses: [Access]) -> Column {
 // doesn't visit every page.
 pub fn Zone.advance(edit self, accesses: [Access]) -> Activity {
   require every access in accesses { 0 <= access.page < @table.pages.size }
+  claim @settings == old @settings
+  claim rules.is_balanced(@column(result), @settings)
+  claim rules.obeys_watermarks(old @is_kswapd_awake, @column(result), @settings)
+  claim @is_kswapd_awake == rules.stays_awake(@column(result), @settings)
+  claim rules.evicts_only_when_due(old @table.pages, @column(result), accesses, @settings)
+  claim rules.ages_in_order(old @table.pages, @table.pages, false, accesses, @settings)
+  claim @table.uses == old @table.uses + accesses.map(access => access.page)
+  claim result.refaults <= result.faults <= accesses.size
+  claim result.faults == result.reclaimed.size + result.stalls + old @free - @free
+  claim every page in result.reclaimed { page < @table.pages.size }
+  claim if accesses.is_empty() and not (old self).needs_kswapd() {
+    identical(self, old self) and result.reclaimed.is_empty() and result.stalls == 0
+  }
 
   var faults = 0, refaults = 0, stalls = 0
   spec room = @settings.size - @settings.min
@@ -159,6 +177,7 @@ fn Zone.run_kswapd(edit self) -> List<Size> {
   claim (result.size > 0) == (old @is_kswapd_awake or old @free < @settings.low)
   claim @is_kswapd_awake == (result.size > 0 and @free < @settings.high)
   claim @free == old @free + result.size
+  claim every page in result { page < @table.pages.size }
   claim if result.size > 0 {
     result.size == min(@settings.batch, @settings.high - old @free)
   }
@@ -166,6 +185,7 @@ fn Zone.run_kswapd(edit self) -> List<Size> {
   if not @needs_kswapd() { return [] }
   count = min(@settings.batch, @settings.high - @free)
   var evicted = List<Size>()
+  evicted.reserve(count)
   for _ in 0..count {
     evicted.push(@table.evict_oldest())
     @free += 1
