@@ -1,8 +1,11 @@
 // The numbers for one set of watermarks: kswapd's bursts, and the totals.
-import ./aging
+part report_lemmas
+
+import ./aging { Page }
+import ./rules
 import ./strips { TickCount }
-import ./traces { Tick, Trace }
-import ./zones { Activity, Settings, Zone }
+import ./traces { Access, Tick, Trace }
+import ./zones { Activity, Column, Settings, Zone }
 
 // The ticks from the one on which kswapd wakes to the one on which it reaches `high`.
 pub data Burst {
@@ -25,6 +28,18 @@ pub data Report {
   resident: Size = 0,
 }
 
+// Each burst ends before the next begins, and before tick `end`.
+spec fn are_in_order(bursts: [Burst], end: Int) -> Bool {
+  every at, burst in bursts {
+    burst.first <= burst.last < end
+      and every later in at + 1..bursts.size { burst.last < bursts[later].first }
+  }
+}
+
+spec fn covers(bursts: [Burst], tick: Int) -> Bool {
+  any burst in bursts { burst.first <= tick <= burst.last }
+}
+
 // Replays the trace in a fresh zone. It makes no aging passes, which would cost time on idle ticks.
 // They change no number, since the page that has been idle longest is always among the oldest.
 pub fn replay(trace: Trace, settings: Settings, ticks: TickCount) -> Report {
@@ -38,6 +53,15 @@ pub fn replay(trace: Trace, settings: Settings, ticks: TickCount) -> Report {
     burst.returned <= burst.reclaimed <= result.reclaimed and burst.stalls <= result.stalls
   }
 
+  // The bursts never overlap, and cover just the ticks on which kswapd works in the picture.
+  claim are_in_order(result.bursts, ticks)
+  claim if strips.plain_replay(trace, settings, ticks) returns drawn {
+    every tick in 0..ticks { covers(result.bursts, tick) == drawn[tick].kswapd_ran() }
+  }
+
+  // A strip may be too large for any memory, and then there's nothing to compare with.
+  spec has_strip = strips.plain_replay(trace, settings, ticks) returns _
+  spec strip = strips.plain_replay(trace, settings, ticks)
   last_ticks = last_access_ticks(trace, ticks)
   var zone = Zone.new(settings, trace.page_count), report = Report {}, tick = 0
   while tick < ticks {
@@ -51,15 +75,33 @@ pub fn replay(trace: Trace, settings: Settings, ticks: TickCount) -> Report {
       burst.returned <= burst.reclaimed <= report.reclaimed and burst.stalls <= report.stalls
     }
 
+    invariant if has_strip { follows(zone, tick, strip, trace) }
+    invariant zone.is_kswapd_awake or zone.free >= settings.low
+    invariant zone.is_kswapd_awake == (report.bursts.last() is some(burst) and burst.is_unfinished)
+    invariant if zone.is_kswapd_awake { report.bursts[report.bursts.size - 1].last == tick - 1 }
+    invariant are_in_order(report.bursts, tick)
+    invariant if has_strip {
+      every done in 0..tick { covers(report.bursts, done) == (strip[done].reclaimed > 0) }
+    }
+
     accesses = trace.accesses_at(tick)
     if accesses.is_empty() and not zone.is_kswapd_awake {
       next_access: Int = trace.next_access(tick) else ticks
+      proof if has_strip {
+        follows_idle(zone, tick, min(next_access, ticks), strip, trace)
+      }
+
       tick = min(next_access, ticks)
       continue
     }
 
+    spec before = zone
     activity = zone.advance(accesses)
     proof traces.pages_through(trace, tick)
+    proof if has_strip {
+      follows_tick(before, zone, zone.column(activity), tick, strip, trace)
+    }
+
     report.accesses += accesses.size
     report.faults += activity.faults
     report.refaults += activity.refaults
