@@ -197,6 +197,15 @@ fn save(out: Path?, fill: fn(fn([u8]) fails io.Error) fails io.Error) {
 
 // Only one set's numbers are in memory at a time.
 fn print_report(trace: Trace, sets: [Settings], ticks: TickCount) {
+  // Each heading has the numbers that its set gives alone, and no set is left out.
+  claim before reports.Report.text(report, number, settings) {
+    number == reports.Report.text.calls.size + 1
+      and sets.get(number - 1) == settings
+      and report == reports.replay(trace, settings, ticks)
+  }
+
+  claim if succeeds { reports.Report.text.calls.size == sets.size }
+
   for at, settings in sets {
     if at > 0 { io.write_stdout("\n") }
     io.write_stdout(reports.replay(trace, settings, ticks).text(at + 1, settings))
@@ -251,6 +260,25 @@ fn run(options: Options) {
   claim if succeeds and options.out is not none {
     io.save_or_print returned _ and picture.draw returned _
   }
+
+  // The report is of the same trace, sets and ticks, whether or not there's a picture.
+  claim before print_report(reported, reported_with, count) {
+    last sets_from(given) returned chosen
+      and identical(given, options)
+      and reported_with == chosen
+      and last traces.parse(_) returned parsed
+      and identical(parsed, reported)
+      and count == (options.ticks else reported.length())
+  }
+
+  // It's printed just when it's asked for, and only after any picture has been saved.
+  claim if succeeds and options.report { print_report returned _ }
+  claim before io.write_stdout(_) {
+    options.report and (options.out is none or io.save_or_print returned _)
+  }
+
+  // A report alone makes no strip.
+  claim if options.out is none { strips.replay_each never called }
 
   check_outputs(options)
   sets = sets_from(options)
