@@ -1,14 +1,37 @@
 # heatstrip
 
 Watch memory reclaim happen. heatstrip replays a page-access trace through a simulated memory zone,
-and saves a PPM with a column for each tick and a row for each page.
+and saves a PPM with a column for each tick and a row for each page. It can also report in numbers.
 
     stet build -o tmp/heatstrip
-    tmp/heatstrip examples/server.trace --scale 3 -o tmp/default.ppm
-    tmp/heatstrip examples/server.trace --scale 3 --low 24 --high 48 -o tmp/wide.ppm
+    tmp/heatstrip examples/server.trace --vs 4,24,48 --report --scale 3 -o tmp/both.ppm
 
-Compare the two. With higher watermarks that are further apart, kswapd wakes sooner and works in
-longer bursts, and far fewer faults stall.
+That draws the default watermarks above a second set, and prints:
+
+    set 1: min 4, low 8, high 20
+    burst 76-87: free 6, reclaimed 24, returned 24, stalls 0
+    burst 98-109: free 7, reclaimed 23, returned 23, stalls 0
+    burst 120-131: free 7, reclaimed 23, returned 23, stalls 0
+    burst 149-156: free 6, reclaimed 16, returned 16, stalls 0
+    burst 266-292: free 5, reclaimed 54, returned 33, stalls 39
+    burst 320-331: free 6, reclaimed 24, returned 5, stalls 0
+    burst 359-366: free 7, reclaimed 15, returned 3, stalls 0
+    total: accesses 599, faults 274, refaults 154, stalls 39, bursts 7, reclaimed 179, resident 56
+
+    set 2: min 4, low 24, high 48
+    burst 60-85: free 22, reclaimed 52, returned 52, stalls 0
+    burst 108-135: free 23, reclaimed 56, returned 56, stalls 0
+    burst 184-196: free 23, reclaimed 26, returned 26, stalls 0
+    burst 271-306: free 23, reclaimed 72, returned 27, stalls 12
+    burst 330-347: free 22, reclaimed 35, returned 6, stalls 0
+    total: accesses 599, faults 291, refaults 171, stalls 12, bursts 5, reclaimed 241, resident 38
+
+With higher watermarks that are further apart, kswapd wakes sooner and works in longer bursts, and
+stalls fall from 39 to 12. The cost is that it evicts more pages that are still needed, so refaults
+rise from 154 to 171.
+
+Set 1 is `--min`, `--low` and `--high`, and each `--vs MIN,LOW,HIGH` adds a set. Each replays the
+trace in a fresh zone, with the other options unchanged.
 
 ## Reading the picture
 
@@ -20,7 +43,37 @@ longer bursts, and far fewer faults stall.
 | | black | It was evicted. |
 | | dark gray | It hasn't been accessed yet. |
 
-Each page that the trace names gets a row, with the lowest number at the top.
+Each page that the trace names gets a row, with the lowest number at the top. Each set gets a strip
+with its own bands, set 1 on top, and two white rows separate one from the next.
+
+## Reading the report
+
+A burst runs from the tick on which kswapd wakes to the one on which it reaches `high`. Waking on the
+very next tick starts a new one. One that's still short of `high` after the last tick ends there, and
+is marked `unfinished`.
+
+| In a burst | |
+|-|-|
+| `free` | The free pages that kswapd found on waking. |
+| `reclaimed` | kswapd's evictions. |
+| `returned` | How many of those were followed by an access to the page, in the burst or later. A page that's evicted twice can count twice. |
+| `stalls` | The faults on the burst's ticks, the first included, that evicted a page themselves. |
+
+| In the total | |
+|-|-|
+| `accesses` | All accesses to pages. |
+| `faults` | Accesses to a page that isn't resident, even one that was evicted earlier on that tick. |
+| `refaults` | Faults on a page that was evicted. The other faults are first accesses. |
+| `stalls` | Faults that evicted a page themselves, in a burst or outside one. |
+| `bursts` | The bursts, finished or not. |
+| `reclaimed` | kswapd's evictions in all of them. |
+| `resident` | The pages in memory after the last tick. |
+
+Each fault brings in a page, so `faults` is `reclaimed` plus `stalls` plus `resident`. The report
+covers just the ticks that would be drawn, and accesses after `--ticks` count for nothing.
+
+With `-o`, the report is printed once the picture is saved, so `-o` can't be standard output. Without
+`-o`, there's no pixel limit and idle ticks cost no time, so it serves for traces too large to draw.
 
 ## Traces
 
@@ -35,9 +88,10 @@ a PPM or an empty file.
 
 Count ticks from 0, and don't use timestamps: every tick is drawn, at 3 bytes a pixel.
 
-A picture may have at most 250,000,000 pixels. That's its width times its height, with the bands and
-after `--scale`. A larger one is refused at once, and nothing is saved or printed. A trace with a
-far-off tick is still drawn if `--ticks` makes the picture small enough.
+A picture may have at most 250,000,000 pixels. That's its width times its height, with every set's
+strip, the bands and the white rows, after `--scale`. A larger one is refused at once, and nothing is
+saved or printed. A trace with a far-off tick is still drawn if `--ticks` makes the picture small
+enough.
 
 ## The zone
 
@@ -50,15 +104,17 @@ runs. An eviction takes the page of the oldest generation that has been idle lon
 | `--min` | 4 | Faults evict pages themselves to keep this many free. |
 | `--low` | 8 | kswapd wakes when fewer than this are free. |
 | `--high` | 20 | kswapd sleeps when this many are free. |
+| `--vs` | | Another set of watermarks, as `MIN,LOW,HIGH`. It may be repeated. |
 | `--batch` | 2 | The most pages that kswapd evicts in a tick. |
 | `--age-every` | 8 | Ticks from one aging pass to the next. |
 | `--generations` | 8 | From 2 to 64. |
-| `--ticks` | up to the last access | Ticks to draw. |
+| `--ticks` | up to the last access | Ticks to draw and to report on. |
 | `--scale` | 1 | Pixels to a tick and to a page. |
-| `-o`, `--out` | | Where to save the picture, or `-` for standard output. |
+| `-o`, `--out` | | Where to save the picture, or `-` for standard output. It's needed unless there's a `--report`. |
+| `--report` | | Print each set's bursts and totals. |
 
 The exit code is 1 for a mistake in the trace, 2 for a bad option, a trace that can't be read or a
-picture that's too large, and 3 if the picture can't be saved.
+picture that's too large, and 3 if the picture can't be saved or the report can't be printed.
 
 ## What's proved
 
@@ -79,28 +135,46 @@ Around the simulation, it's also proved that:
 - Skipping idle ticks gives the same columns as stepping through them. A replay always ends, and
   never panics, unless memory runs out (src/strips.stet).
 - The watermarks are accepted just when `min <= low <= high <= size` and `min < size`. What's drawn
-  is the replay of the trace that was read, with the options' settings, ticks and scale, and with
-  room for every page's row. A run only succeeds if drawing and saving did (src/main.stet).
+  is the replay that each set gives alone of the trace that was read, in the sets' order, with the
+  options' settings, ticks and scale, and with room for every set and every page's row. A run with
+  `--out` only succeeds if drawing and saving did (src/main.stet).
 - A tick's top band gets kswapd's color just when it reclaimed a page, its thin band is red just
   when a fault stalled, and an evicted page gets black (src/palette.stet).
-- A run is refused for its size just when its picture would have more than 250,000,000 pixels. No
-  tick is replayed for such a picture, and nothing of it is saved or printed (src/main.stet).
+- A run is refused for its size just when it has a picture, and the whole of that would have more
+  than 250,000,000 pixels. No tick is replayed for such a picture, and nothing of it is saved or
+  printed (src/main.stet).
+
+Of the report's numbers, it's proved that:
+- Each set has the numbers that it gives alone, with or without a picture, and no set is left out.
+  Nothing of the report is printed until any picture has been saved (src/main.stet).
+- A set's faults equal reclaimed plus stalls plus resident, and its bursts' `reclaimed` add up to the
+  total's. `accesses` counts just those on the ticks that would be drawn (src/reports.stet).
+- A set's bursts are in order and never overlap. They cover just the ticks on which kswapd works in
+  its strip, which are those on which the top band is lit (src/reports.stet).
 
 ## What's only tested
 
-The proofs begin with a trace that has been read, and stop at the choice of each cell's color. These
-are left to tests:
-- Reading the options and the trace, which includes sorting its lines and giving each page a row.
+The proofs begin with a trace that has been read, and stop at the choice of each cell's color and at
+the report's numbers. These are left to tests:
+- Reading the options and the trace, which includes the three numbers of a `--vs`, sorting the
+  trace's lines and giving each page a row.
 - The shades: that kswapd's is teal and brightens toward `min`, and that each generation is darker
   than the last and is never black.
 - Putting the cells in their places in the PPM. Every pixel is checked against a separate, simple
   model, for generated traces and for the example. So is every column of a 600-page zone's replay.
+  A picture of several sets is checked against their own pictures, with white rows between them.
+- The report's text, where one burst ends if the next starts straight after, `unfinished`, and the
+  exact value of each number but `accesses`. They're checked against the same model.
+- That a report alone spends no time on idle ticks. Its memory was only measured by hand.
 - The defaults, which the tests read from the table above.
 - The message for a picture that's too large, and that other mistakes are reported before it.
 - The exit codes, and that the picture goes to `--out`, whole or not at all, even after Ctrl-C.
-- That Ctrl-C, SIGTERM or SIGHUP stops a save without drawing the rest of the picture.
-- That saving never replaces the trace. The shell still can: `-o - > my.trace` empties that file
-  before heatstrip starts, and `cat x | heatstrip - -o - >> x` adds the picture to the end of x.
+- That Ctrl-C, SIGTERM or SIGHUP stops a save without drawing the rest of the picture, or printing
+  the report.
+- That saving or printing never changes the trace. The shell still can: `-o - > my.trace` empties
+  that file before heatstrip starts, and `cat x | heatstrip - -o - >> x` adds the picture to the end
+  of x. The same goes for `--report`.
 - The exact number of stalls on a tick, which the picture doesn't show.
 
-Drawing checks at run time that each cell has a page and a color.
+Drawing checks at run time that each strip is as wide as the picture, and that each cell has a page
+and a color.

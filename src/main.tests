@@ -662,3 +662,12 @@ test "as README.md says, wider watermarks give sooner and longer bursts, and few
     > burst_lengths(usual).sum() / burst_lengths(usual).size
   expect 2 * wide.sum(column => column.stalls) < usual.sum(column => column.stalls)
 }
+
+test "README.md's comparison is what the example gives" with scenarios {
+  with_tool(() => {
+    report = run_command("- --vs 4,24,48 --report", input: example.utf8_lossy()).stdout
+    expect report.contains("refaults 154, stalls 39") and report.contains("refaults 171, stalls 12")
+    indented = report.lines().map(line => if line.is_empty() { "\n" } else { "    {line}\n" })
+    expect readme.contains("prints:\n\n{indented.join("")}\n")
+  })
+}
