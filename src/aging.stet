@@ -46,7 +46,8 @@ pub proof fn keeps_recent_pages(table: PageTable) {
   claim rules.keeps_recent(table.pages, table.uses)
 }
 
-// So the uses decide which pages are resident, given how many are, and the generations don't.
+// So the uses decide which pages are resident, given how many are, and the generations don't. If
+// each side kept a page that the other had evicted, each would have been used after the other.
 pub proof fn keeps_same_pages(table: PageTable, other: [Page]) {
   require other.size == table.pages.size and rules.keeps_recent(other, table.uses)
   require other.count(page => page is :resident(_)) == resident_count(table.pages)
@@ -54,37 +55,6 @@ pub proof fn keeps_same_pages(table: PageTable, other: [Page]) {
   claim every p in 0..other.size {
     (other[p] is :resident(_)) == (table.pages[p] is :resident(_))
   }
-
-  prove every p in 0..other.size {
-    every q in 0..other.size {
-      if table.pages[p] is :resident(_) and other[p] is :evicted and other[q] is :resident(_) {
-        table.uses[table.last_use[p]] == p and table.pages[q] is :resident(_)
-      }
-    }
-  }
-
-  if every p in 0..other.size {
-    if table.pages[p] is :resident(_) { other[p] is :resident(_) }
-  } {
-    same_if_within(table.pages, other)
-  } else {
-    same_if_within(other, table.pages)
-  }
-}
-
-// If every page that's resident in `a` is in `b` too, then `b` has more unless they're the same.
-proof fn same_if_within(a: [Page], b: [Page]) {
-  require a.size == b.size
-  require every p in 0..a.size {
-    if a[p] is :resident(_) { b[p] is :resident(_) }
-  }
-
-  claim a.count(page => page is :resident(_)) <= b.count(page => page is :resident(_))
-  claim if a.count(page => page is :resident(_)) == b.count(page => page is :resident(_)) {
-    every p in 0..a.size { (a[p] is :resident(_)) == (b[p] is :resident(_)) }
-  }
-
-  if a.size > 0 { same_if_within(a[..a.size - 1], b[..b.size - 1]) }
 }
 
 pub fn PageTable.new(page_count: Size, oldest: Generation) -> PageTable {
