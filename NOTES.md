@@ -53,7 +53,7 @@
   SIGKILL or a power cut, a hidden `.saving~` file may stay until the next save to that name.
 - With `-o` and `--report`, the report is printed only after the picture is saved, and not at all if
   a signal came during the save.
-- A report that can't be printed gets exit code 3, even if its reader just closed the pipe. A picture
-  that was saved before it stays.
+- A report that can't be printed gets exit code 3, even if its reader just closed the pipe. A
+  picture that was saved before it stays.
 - A report alone spends no time on idle ticks, and its memory grows only with the accesses and the
   sets.

@@ -48,9 +48,9 @@ with its own bands, set 1 on top, and two white rows separate one from the next.
 
 ## Reading the report
 
-A burst runs from the tick on which kswapd wakes to the one on which it reaches `high`. Waking on the
-very next tick starts a new one. One that's still short of `high` after the last tick ends there, and
-is marked `unfinished`.
+A burst runs from the tick on which kswapd wakes to the one on which it reaches `high`. Waking on
+the very next tick starts a new one. One that's still short of `high` after the last tick ends
+there, and is marked `unfinished`.
 
 | In a burst | |
 |-|-|
@@ -72,8 +72,9 @@ is marked `unfinished`.
 Each fault brings in a page, so `faults` is `reclaimed` plus `stalls` plus `resident`. The report
 covers just the ticks that would be drawn, and accesses after `--ticks` count for nothing.
 
-With `-o`, the report is printed once the picture is saved, so `-o` can't be standard output. Without
-`-o`, there's no pixel limit and idle ticks cost no time, so it serves for traces too large to draw.
+With `-o`, the report is printed once the picture is saved, so `-o` can't be standard output.
+Without `-o`, there's no pixel limit and idle ticks cost no time, so it serves for traces too large
+to draw.
 
 ## Traces
 
@@ -83,14 +84,14 @@ be in any order, and `#` starts a comment. `-` reads the trace from standard inp
     printf '0 1 2 3\n4 4 5  # two more\n9 1\n' |
       tmp/heatstrip - --size 6 --min 1 --low 2 --high 4 --ticks 40 --scale 16 -o tmp/small.ppm
 
-A pipe doesn't say which file it comes from. So when the trace is piped in, `--out` will only replace
-a PPM or an empty file.
+A pipe doesn't say which file it comes from. So when the trace is piped in, `--out` will only
+replace a PPM or an empty file.
 
 Count ticks from 0, and don't use timestamps: every tick is drawn, at 3 bytes a pixel.
 
 A picture may have at most 250,000,000 pixels. That's its width times its height, with every set's
-strip, the bands and the white rows, after `--scale`. A larger one is refused at once, and nothing is
-saved or printed. A trace with a far-off tick is still drawn if `--ticks` makes the picture small
+strip, the bands and the white rows, after `--scale`. A larger one is refused at once, and nothing
+is saved or printed. A trace with a far-off tick is still drawn if `--ticks` makes the picture small
 enough.
 
 ## The zone
@@ -147,8 +148,8 @@ Around the simulation, it's also proved that:
 Of the report's numbers, it's proved that:
 - Each set has the numbers that it gives alone, with or without a picture, and no set is left out.
   Nothing of the report is printed until any picture has been saved (src/main.stet).
-- A set's faults equal reclaimed plus stalls plus resident, and its bursts' `reclaimed` add up to the
-  total's. `accesses` counts just those on the ticks that would be drawn (src/reports.stet).
+- A set's faults equal reclaimed plus stalls plus resident, and its bursts' `reclaimed` add up to
+  the total's. `accesses` counts just those on the ticks that would be drawn (src/reports.stet).
 - A set's bursts are in order and never overlap. They cover just the ticks on which kswapd works in
   its strip, which are those on which the top band is lit (src/reports.stet).
 
