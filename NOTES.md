@@ -1,9 +1,11 @@
 # Notes
 
 ## Open questions about the spec
-- **Should `--report` be refused when `--out` is standard output by another name?** The ticket only
-  names `-o -`. `-o /dev/stdout` would mix the two in the same way, and `-o x > x` would lose the
-  report, so these are bad options too. A device, such as /dev/null, may take both.
+- **What should happen when too many pages are locked?** The ticket doesn't say, so the rules below
+  decide. If locked pages keep kswapd from reaching `high`, it stays awake to the end (rule 1). If
+  they take all `size - min` pages and another page is then accessed, that fault would have to break
+  rule 3, 5 or 12, so the run is refused (rule 14). The other choice is to refuse both, whenever
+  more than `size - high` pages are locked, but that would turn away runs that break no rule.
 
 ## Rules that must always hold
 1. kswapd wakes when free pages fall below `low`, and goes back to sleep only when they reach
@@ -21,18 +23,28 @@
 10. Every page is accounted for: a set's faults equal reclaimed plus stalls plus resident, and its
     bursts' `reclaimed` add up to the total's.
 11. A set's bursts never overlap, and cover just the ticks on which its top band is lit.
+12. Once a locked page is in memory, it's never evicted, and stays in the youngest generation.
+13. Locking no page that the trace names changes nothing in the picture or the report.
+14. A run is refused for its locks just when, in some set and on a tick that's replayed, a fault
+    would find only `min` pages free and every resident page locked.
 
 ## Other rules
 - The watermarks need `min <= low <= high <= size`, and `min < size`. If `low` equals `min`, kswapd
   never wakes, and faults do all the evicting.
 - A `--vs` is three runs of decimal digits between commas, with no sign or space. Its watermarks
   follow the same rule, and the message for a bad one gives the value as it was typed.
+- A `--lock` is one number, or two with a `-` between them and no space. A number that's too large
+  for a trace is too large here. A bad `--lock` is reported before the trace is read.
 - A tick above 2,147,483,646 is a mistake in the trace, even if `--ticks` would leave it out. A
   `--ticks` or `--scale` above 2,147,483,647 is a bad option. Both hold for a report alone too.
 - A fault that would take free pages below `min` first evicts a page itself (direct reclaim).
 - The zone starts empty. Aging passes fall on the multiples of `--age-every`.
 - kswapd looks at free pages once a tick, after the accesses. It starts evicting on the tick that it
   wakes, and the band covers that tick and the one on which it reaches `high`.
+- kswapd wakes below `low` even if every resident page is locked. While it's awake with nothing to
+  evict, its band is lit and its burst goes on, and such ticks count as idle.
+- A run that's refused for its locks gets exit code 2, and one line that names the first such set
+  and the fault's tick. Every other mistake, and a picture that's too large, is reported first.
 - A column shows the end of its tick. So a page that's accessed and evicted in one tick is black.
 - A line of a trace ends at LF, CR LF or CR.
 - Accesses on the same tick are made in the order that they're written.
@@ -42,6 +54,8 @@
 - A page keeps its row even if `--ticks` ends the picture before its first access.
 - A trace with no accesses is refused, and so is an `--out` that names the trace's file, even by a
   link, as `-o - >> file`, or when the trace is given as `- < file`.
+- `--report` is refused when `--out` is standard output by any name, as in `-o /dev/stdout` or
+  `-o x > x`. A device, such as /dev/null, may take both.
 - A report to the trace's file, as by `--report >> file`, is refused before any picture is saved.
 - A piped trace's picture replaces only a PPM or an empty file, since any other could be the trace.
 - A picture that's too large is refused before any tick is replayed, in one line that gives its size
