@@ -8,14 +8,22 @@ pub type Tick = Int where 0 <= it < max_ticks
 // In a Trace, the pages are renumbered 0, 1, 2 and so on, so a page is also its row in the picture.
 pub data Access { tick: Tick, page: Int }
 
-pub type Trace { pub readonly accesses: List<Access>, pub readonly page_count: Size }
+// The pages to lock, from `first` to `last`, by the numbers that they have in the trace's text.
+pub data Lock { first: Int, last: Int }
+
+pub type Trace {
+  pub readonly accesses: List<Access>,
+  pub readonly page_count: Size,
+  pub readonly is_locked: List<Bool>,  // For each page.
+}
+  claim @is_locked.size == @page_count
   claim every access in @accesses { 0 <= access.page < @page_count }
   claim every i in 0..@accesses.size {
     every j in i..@accesses.size { @accesses[i].tick <= @accesses[j].tick }
   }
 
 // The accesses may come in any order. Those of one tick keep theirs.
-pub fn Trace.new(take accesses: List<Access>) -> Trace {
+pub fn Trace.new(take accesses: List<Access>, locks: [Lock] = []) -> Trace {
   accesses.sort_by_int(access => access.tick)
   var numbers = accesses.map(access => access.page)
   numbers.sort()
@@ -24,7 +32,27 @@ pub fn Trace.new(take accesses: List<Access>) -> Trace {
     access.page = numbers.partition_point(number => number < access.page)
   }
 
-  Trace { accesses, page_count: numbers.size }
+  Trace { accesses, page_count: numbers.size, is_locked: mark_locked(numbers, locks) }
+}
+
+// Whether each of these pages is in any lock. No page is marked twice, however the locks overlap.
+fn mark_locked(numbers: [Int], locks: [Lock]) -> List<Bool> {
+  proved require numbers.is_sorted()
+  claim result.size == numbers.size
+  claim every at, number in numbers {
+    result[at] == any lock in locks { lock.first <= number <= lock.last }
+  }
+
+  var is_locked = List.filled(numbers.size, false), at = 0
+  for lock in locks.sorted_by(each => each.first) {
+    at = max(at, numbers.partition_point(number => number < lock.first))
+    while at < numbers.size and numbers[at] <= lock.last {
+      is_locked[at] = true
+      at += 1
+    }
+  }
+
+  is_locked
 }
 
 // The number of ticks up to and including the last access.
@@ -90,7 +118,7 @@ pub table Problem | message: LogLine {
 pub data InvalidLine { line_number: Int, problem: Problem }
 
 // Each line is a tick and then the pages that are accessed on it. A # starts a comment.
-pub fn parse(text: Str) -> Trace {
+pub fn parse(text: Str, locks: [Lock] = []) -> Trace {
   // `lines` doesn't end a line at a CR by itself, and `words` would take that for a space.
   with_lf = text.replace("\r\n", "\n").replace("\r", "\n")
   var accesses = List<Access>()
@@ -100,7 +128,7 @@ pub fn parse(text: Str) -> Trace {
     }
   }
 
-  Trace.new(accesses)
+  Trace.new(accesses, locks)
 }
 
 fn parse_line(line: Str, edit accesses: List<Access>) {
@@ -120,4 +148,14 @@ fn parse_tick(word: Str) -> Tick? { Tick.of(try word.parse_digits(10)) }
 fn parse_page(word: Str) -> Int? {
   if word.strip_prefix("0x") is some(digits) { return digits.parse_digits(16) }
   word.parse_digits(10)
+}
+
+// Reads one page, or a range such as 0-0x2a, which mustn't run backward.
+pub fn parse_lock(value: Str) -> Lock? {
+  claim if result is some(lock) { lock.first <= lock.last }
+
+  (before, after) = value.cut('-')
+  first = try parse_page(before)
+  last = try parse_page(after else before)
+  if first <= last { Lock { first, last } } else { none }
 }

@@ -81,3 +81,22 @@ test "any text is read or refused" (text: Text) {
   lone_crs = text.count("\r") - text.count("\r\n")
   _ = parse(text) catch e { expect 1 <= e.line_number <= text.lines().size + lone_crs }
 }
+
+test "a lock is one page or a range, with its numbers written as in a trace" {
+  expect parse_lock(each("42", "0x2a", "042-0x2A")) == Lock { first: 42, last: 42 }
+  expect parse_lock("0-0x7fffffffffffffff") == Lock { first: 0, last: Int.max_value() }
+  expect parse_lock(each("", "-", "-1", "1-", "1--2", "1-2-3", "3-1", "0x10-15")) is none
+  expect parse_lock(each("1,2", "+1", " 1", "1 - 2", "0x", "0X1", "0-9223372036854775808")) is none
+}
+
+test "locks go by the numbers in the text, and ignore pages that it never names" {
+  locks = [Lock { first: 900, last: Int.max_value() }, Lock { first: 0, last: 7 }]
+  expect parse("0 900 7 8 899", locks).is_locked == [true, false, false, true]
+}
+
+test "a page is locked just when some lock has it, in any order" (ends: List<(u8, Few)>) {
+  numbers = List.filled_by(40, at => at * 3)
+  locks = ends.map(((first, more)) => Lock { first, last: Int(first) + more * more })
+  expect Trace.new(numbers.map(page => Access { tick: 0, page }), locks).is_locked
+    == numbers.map(page => locks.any(lock => lock.first <= page <= lock.last))
+}
