@@ -54,6 +54,7 @@ fn Model.step(edit self, tick: Int, accesses: [Access], rows: [Int]) -> Column {
     @events.push((tick, :woke(@free())))
   }
 
+  kswapd_ran = @is_awake
   while @is_awake and reclaimed < @settings.batch {
     page = @evict()
     @events.push((tick, :reclaimed(page)))
@@ -70,7 +71,7 @@ fn Model.step(edit self, tick: Int, accesses: [Access], rows: [Int]) -> Column {
     if @seen.has(page) { Page.evicted } else { Page.untouched }
   })
 
-  Column { pages, free: @free(), reclaimed, stalls }
+  Column { pages, free: @free(), kswapd_ran, reclaimed, stalls }
 }
 
 // Takes the accesses as they were written, in any order and with the pages' own numbers.
@@ -143,7 +144,7 @@ fn is_right(
   settings: Settings,
   colors: PageColors,
 ) -> Bool {
-  if row < 4 and column.reclaimed > 0 {
+  if row < 4 and column.kswapd_ran {
     if column.free - column.reclaimed == settings.min { return pixel == [0xa8, 0xff, 0xf2] }
     return pixel[0] <= 0xa8 and pixel[1] >= 0x8f and pixel[2] >= 0x9e
   }

@@ -57,10 +57,10 @@ pub fn PageColors.pixel(self, page: Page) -> Pixel {
 
 // The band is drawn however many pages kswapd reclaimed.
 pub fn kswapd_pixel(column: Column, settings: Settings) -> Pixel {
-  claim if column.reclaimed == 0 { result == quiet_band }
-  claim if column.reclaimed > 0 { result == awake_pixel(column, settings) }
+  claim if not column.kswapd_ran { result == quiet_band }
+  claim if column.kswapd_ran { result == awake_pixel(column, settings) }
 
-  if column.kswapd_ran() { awake_pixel(column, settings) } else { quiet_band }
+  if column.kswapd_ran { awake_pixel(column, settings) } else { quiet_band }
 }
 
 // The awake band is brighter the fewer pages kswapd found free.

@@ -29,7 +29,7 @@ test "the awake band brightens as free pages fall toward min" {
   var previous = kswapd_pixel(Column { pages: [], free: 8 }, settings)
   expect previous == [0x16, 0x26, 0x3a]
   for free in reverse 2..=8 {
-    pixel = kswapd_pixel(Column { pages: [], free, reclaimed: 1 }, settings)
+    pixel = kswapd_pixel(Column { pages: [], free, kswapd_ran: true, reclaimed: 1 }, settings)
     expect brightness(pixel) > brightness(previous)
     previous = pixel
   }
@@ -40,10 +40,15 @@ test "the awake band brightens as free pages fall toward min" {
 test "the awake band shows what kswapd found free, however much it then reclaimed" {
   settings = Settings { size: 9, min: 1, low: 4, high: 8, batch: 7, age_every: 1, generations: 2 }
   for found_free in 1..8 {
-    after_one = kswapd_pixel(Column { pages: [], free: found_free + 1, reclaimed: 1 }, settings)
+    after_one = kswapd_pixel(
+      Column { pages: [], free: found_free + 1, kswapd_ran: true, reclaimed: 1 },
+      settings,
+    )
     for free in found_free + 1..=8 {
-      expect kswapd_pixel(Column { pages: [], free, reclaimed: free - found_free }, settings)
-        == after_one
+      expect kswapd_pixel(
+        Column { pages: [], free, kswapd_ran: true, reclaimed: free - found_free },
+        settings,
+      ) == after_one
     }
   }
 }
@@ -62,7 +67,7 @@ test "the awake band is teal in a zone of any size" {
   }
 
   found_free = each(least, (least + high) / 2, high - 1)
-  column = Column { pages: [], free: high, reclaimed: high - found_free }
+  column = Column { pages: [], free: high, kswapd_ran: true, reclaimed: high - found_free }
   [red, green, blue] = kswapd_pixel(column, settings)
   expect 0x0f <= red <= 0xa8 and green >= 0x8f and 0x9e <= blue <= 0xf2
 }

@@ -42,7 +42,7 @@ proof fn same_counts(
   require rules.evicts_only_when_due(other_before, other_after, accesses, settings)
   require rules.ages_in_order(before, after.pages, false, accesses, settings)
   require rules.ages_in_order(other_before, other_after.pages, is_pass_due, accesses, settings)
-  claim after.free == other_after.free and after.reclaimed == other_after.reclaimed
+  claim after.free == other_after.free and after.kswapd_ran == other_after.kswapd_ran
   claim every page in 0..before.size {
     (after.pages[page] is :untouched) == (other_after.pages[page] is :untouched)
   }
@@ -81,7 +81,7 @@ proof fn follows_tick(
     before.settings,
   )
   require after.table.uses == trace.pages_before(tick + 1)
-  claim follows(after, tick + 1, strip, trace) and strip[tick].reclaimed == column.reclaimed
+  claim follows(after, tick + 1, strip, trace) and strip[tick].kswapd_ran == column.kswapd_ran
 
   same_counts(
     before.table.pages,
@@ -107,7 +107,7 @@ proof fn follows_idle(zone: Zone, start: Tick, end: Int, strip: [Frozen<Column>]
   require follows(zone, start, strip, trace) and zone.table.uses == trace.pages_before(start)
   require not zone.is_kswapd_awake and zone.free >= zone.settings.low
   claim follows(zone, end, strip, trace) and zone.table.uses == trace.pages_before(end)
-  claim every tick in start..end { strip[tick].reclaimed == 0 }
+  claim every tick in start..end { not strip[tick].kswapd_ran }
   decreases end - start
 
   if end > start {

@@ -56,7 +56,7 @@ pub fn replay(trace: Trace, settings: Settings, ticks: TickCount) -> Report {
   // The bursts never overlap, and cover just the ticks on which kswapd works in the picture.
   claim are_in_order(result.bursts, ticks)
   claim if strips.plain_replay(trace, settings, ticks) returns drawn {
-    every tick in 0..ticks { covers(result.bursts, tick) == drawn[tick].kswapd_ran() }
+    every tick in 0..ticks { covers(result.bursts, tick) == drawn[tick].kswapd_ran }
   }
 
   // A strip may be too large for any memory, and then there's nothing to compare with.
@@ -81,7 +81,7 @@ pub fn replay(trace: Trace, settings: Settings, ticks: TickCount) -> Report {
     invariant if zone.is_kswapd_awake { report.bursts[report.bursts.size - 1].last == tick - 1 }
     invariant are_in_order(report.bursts, tick)
     invariant if has_strip {
-      every done in 0..tick { covers(report.bursts, done) == (strip[done].reclaimed > 0) }
+      every done in 0..tick { covers(report.bursts, done) == strip[done].kswapd_ran }
     }
 
     accesses = trace.accesses_at(tick)
@@ -107,7 +107,7 @@ pub fn replay(trace: Trace, settings: Settings, ticks: TickCount) -> Report {
     report.refaults += activity.refaults
     report.stalls += activity.stalls
     report.reclaimed += activity.reclaimed.size
-    if not activity.reclaimed.is_empty() {
+    if activity.kswapd_ran {
       // kswapd runs after the tick's accesses, so only a later tick's can bring a page back.
       returned = activity.reclaimed.count(page => last_ticks[page] > tick)
       add_to_burst(edit report.bursts, tick, zone, activity, returned)

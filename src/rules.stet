@@ -39,7 +39,7 @@ pub spec fn is_balanced(column: Column, settings: Settings) -> Bool {
 
 // kswapd goes back to sleep only when free pages reach `high`.
 pub spec fn stays_awake(column: Column, settings: Settings) -> Bool {
-  column.reclaimed > 0 and column.free < settings.high
+  column.kswapd_ran and column.free < settings.high
 }
 
 // kswapd works just when it was already awake or finds fewer than `low` pages free. It then evicts
@@ -47,8 +47,9 @@ pub spec fn stays_awake(column: Column, settings: Settings) -> Bool {
 pub spec fn obeys_watermarks(was_awake: Bool, column: Column, settings: Settings) -> Bool {
   found_free = column.free - column.reclaimed
   must_work = was_awake or found_free < settings.low
-  (column.reclaimed > 0) == must_work
-    and (not must_work or column.reclaimed == min(settings.batch, settings.high - found_free))
+  column.kswapd_ran == must_work
+    and column.reclaimed
+      == if must_work { min(settings.batch, settings.high - found_free) } else { 0 }
     and (column.stalls == 0 or found_free == settings.min)
 }
 

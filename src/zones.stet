@@ -21,18 +21,17 @@ pub data Settings {
 pub data Column {
   pages: List<Page>,
   free: Size,
-  reclaimed: Size = 0,  // By kswapd.
-  stalls: Size = 0,     // Faults that had to evict a page themselves.
+  kswapd_ran: Bool = false,  // Whether it was awake for any part of the tick.
+  reclaimed: Size = 0,       // By kswapd.
+  stalls: Size = 0,          // Faults that had to evict a page themselves.
 }
-
-// Whether kswapd was awake for any part of the tick. It always evicts something if it is.
-pub fn Column.kswapd_ran(self) -> Bool { @reclaimed > 0 }
 
 // What a tick's accesses and kswapd did.
 pub data Activity {
   faults: Size,
   refaults: Size,
   stalls: Size,
+  kswapd_ran: Bool,
   reclaimed: List<Size>,  // The pages that kswapd evicted.
 }
 
@@ -105,6 +104,7 @@ pub fn Zone.column(self, activity: Activity) -> Column {
   Column {
     pages: @table.pages,
     free: @free,
+    kswapd_ran: activity.kswapd_ran,
     reclaimed: activity.reclaimed.size,
     stalls: activity.stalls,
   }
@@ -149,9 +149,10 @@ pub fn Zone.advance(edit self, accesses: [Access]) -> Activity {
     if @access(access.page) { stalls += 1 }
   }
 
+  kswapd_ran = @needs_kswapd()
   reclaimed = @run_kswapd()
   proof rules.kept_or_lost(old @table.pages, @table.pages, accesses)
-  Activity { faults, refaults, stalls, reclaimed }
+  Activity { faults, refaults, stalls, kswapd_ran, reclaimed }
 }
 
 // Returns true if the access stalled, since it needed a page and only `min` were free.

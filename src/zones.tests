@@ -51,9 +51,11 @@ test "a zone of one page can be emptied on every tick" {
 test "a tick's activity counts its faults, and names the pages that kswapd evicted" {
   var zone = Zone.new(Settings { ..small, size: 4, low: 2, high: 3, batch: 2 }, 10)
   first = [5, 6, 5, 7].map(page => Access { tick: 0, page })
-  expect zone.advance(first) == Activity { faults: 3, refaults: 0, stalls: 0, reclaimed: [6, 5] }
+  expect zone.advance(first)
+    == Activity { faults: 3, refaults: 0, stalls: 0, kswapd_ran: true, reclaimed: [6, 5] }
 
   // Page 7 is evicted by a stall, and faulted back in on the same tick.
   second = [5, 8, 9, 7].map(page => Access { tick: 1, page })
-  expect zone.advance(second) == Activity { faults: 4, refaults: 2, stalls: 2, reclaimed: [8, 9] }
+  expect zone.advance(second)
+    == Activity { faults: 4, refaults: 2, stalls: 2, kswapd_ran: true, reclaimed: [8, 9] }
 }
