@@ -5,15 +5,22 @@ import ./rules
 pub const max_generations = 64
 
 pub type Generation = u8 where it < max_generations  // 0 is the youngest.
-pub type Page = untouched | resident(Generation) | evicted
 
-pub fn resident_count(pages: [Page]) -> Size { pages.count(page => page is :resident(_)) }
+// A locked page is untouched until its first access. From then on it's in memory, and never ages.
+pub type Page = untouched | resident(Generation) | locked | evicted
+
+pub fn evictable_count(pages: [Page]) -> Size { pages.count(page => page is :resident(_)) }
+
+// Locked pages count as resident.
+pub fn resident_count(pages: [Page]) -> Size { pages.count(page => page is :resident(_) | :locked) }
 
 // `uses` lists every access so far, and `last_use` has each page's latest place in it. So the page
 // that has been idle longest is the first in `uses` that's resident and wasn't used again. `hand`
 // is where the search for it resumes, which makes an eviction take constant time on average.
 pub type PageTable {
   pub readonly pages: List<Page>,
+  pub readonly is_locked: List<Bool>,
+  pub readonly locked_count: Size = 0,  // Of those that are in memory.
   pub readonly oldest: Generation,
   pub readonly uses: List<Size> = [],
   last_use: List<Size>,
@@ -21,6 +28,8 @@ pub type PageTable {
 }
   claim @last_use.size == @pages.size and @hand <= @uses.size
   claim every used in @uses { used < @pages.size }
+  claim rules.keeps_locks(@pages, @is_locked, @uses)
+  claim @locked_count == @pages.count(page => page is :locked)
   claim every p in 0..@pages.size {
     if @pages[p] is :resident(generation) {
       generation <= @oldest and @hand <= @last_use[p] < @uses.size and @uses[@last_use[p]] == p
@@ -29,7 +38,7 @@ pub type PageTable {
 
   // Every use of an evicted page is behind the hand, or under it.
   claim every at, used in @uses {
-    at <= @last_use[used] and (@pages[used] is :resident(_) or at <= @hand)
+    at <= @last_use[used] and (@pages[used] is :resident(_) | :locked or at <= @hand)
   }
 
   // A page that was used earlier is at least as old.
@@ -57,23 +66,31 @@ pub proof fn keeps_same_pages(table: PageTable, other: [Page]) {
   }
 }
 
-pub fn PageTable.new(page_count: Size, oldest: Generation) -> PageTable {
+pub fn PageTable.new(is_locked: [Bool], oldest: Generation) -> PageTable {
   PageTable {
-    pages: List.filled(page_count, Page.untouched),
+    pages: List.filled(is_locked.size, Page.untouched),
+    is_locked,
     oldest,
-    last_use: List.filled(page_count, Size(0)),
+    last_use: List.filled(is_locked.size, Size(0)),
   }
 }
 
 // Makes the page resident, in the youngest generation.
 pub fn PageTable.touch(edit self, page: Size) {
   require page < @pages.size
-  claim @pages == (old @pages).with_item_at(page, :resident(0))
+  claim @pages == (old @pages).with_item_at(page, @when_touched(page))
   claim @uses == old @uses + [page]
 
-  @pages[page] = :resident(0)
+  if @is_locked[page] and @pages[page] is :untouched { @locked_count += 1 }
+  @pages[page] = @when_touched(page)
   @last_use[page] = @uses.size
   @uses.push(page)
+}
+
+pub fn PageTable.when_touched(self, page: Size) -> Page {
+  require page < @is_locked.size
+
+  if @is_locked[page] { :locked } else { :resident(0) }
 }
 
 // Whether an aging pass would change anything.
@@ -97,9 +114,10 @@ pub fn PageTable.age(edit self) {
   }
 }
 
-// Evicts a page of the oldest generation that has any: the one that has been idle longest.
+// Evicts a page of the oldest generation that has any: the one that has been idle longest. It
+// passes over locked pages.
 pub fn PageTable.evict_oldest(edit self) -> Size {
-  proved require resident_count(@pages) > 0
+  proved require evictable_count(@pages) > 0
   claim result < @pages.size and @pages == (old @pages).with_item_at(result, :evicted)
   claim (old @pages)[result] is :resident(evicted) and every page in @pages {
     if page is :resident(kept) { kept <= evicted }

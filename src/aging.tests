@@ -1,5 +1,5 @@
 test "an idle page rises one generation a pass, up to the oldest" {
-  var table = PageTable.new(3, 2)
+  var table = PageTable.new([false; 3], 2)
   table.touch(0)
   table.age()
   table.touch(1)
@@ -10,7 +10,7 @@ test "an idle page rises one generation a pass, up to the oldest" {
 }
 
 test "an access makes an old or evicted page the youngest" {
-  var table = PageTable.new(2, 3)
+  var table = PageTable.new([false; 2], 3)
   table.touch(0)
   table.touch(1)
   table.age()
@@ -22,9 +22,19 @@ test "an access makes an old or evicted page the youngest" {
 }
 
 test "within a generation, the page that has been idle longest goes first" {
-  var table = PageTable.new(3, 3)
+  var table = PageTable.new([false; 3], 3)
   for page in [2, 0, 1, 2] { table.touch(page) }
   expect table.evict_oldest() == 0
   expect table.evict_oldest() == 1
   expect table.evict_oldest() == 2
+}
+
+test "a locked page is untouched until it's used, and then neither ages nor is evicted" {
+  var table = PageTable.new([true, false, true, false], 3)
+  for page in [0, 3, 0, 1] { table.touch(page) }
+  table.age()
+  expect table.pages == [:locked, :resident(1), :untouched, :resident(1)]
+  expect table.evict_oldest() == 3
+  expect table.evict_oldest() == 1
+  expect table.locked_count == 1 and resident_count(table.pages) == 1 and not table.can_age()
 }

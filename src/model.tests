@@ -153,6 +153,7 @@ fn is_right(
   if row < 6 { return pixel == [0x16, 0x26, 0x3a] }
   match column.pages[row - 6] {
     :untouched => pixel == [0x2b, 0x2b, 0x2b]
+    :locked => pixel == [63, 185, 80]
     :evicted => pixel == [0, 0, 0]
     :resident(generation) => pixel == colors.pixel(:resident(generation))
   }

@@ -15,6 +15,7 @@ const kswapd_at_min = srgb(0xa8fff2)
 
 // These are converted at build time, since converting a color to sRGB is slow.
 const untouched = pixel_of(srgb(0x2b2b2b))
+const locked = pixel_of(srgb(0x3fb950))
 const evicted = pixel_of(black)
 const quiet_band = pixel_of(srgb(0x16263a))
 const stalled = pixel_of(srgb(0xff2d3d))
@@ -44,12 +45,14 @@ pub fn PageColors.new(count: GenerationCount) -> PageColors {
 pub fn PageColors.pixel(self, page: Page) -> Pixel {
   claim match page {
     :resident(generation) => result == @generations[generation]
+    :locked => result == [63, 185, 80]
     :untouched => result == untouched
     :evicted => result == [0, 0, 0]
   }
 
   match page {
     :resident(generation) => @generations.get(generation) else panic("no page outlives the ramp")
+    :locked => locked
     :untouched => untouched
     :evicted => evicted
   }

@@ -14,6 +14,11 @@ test "each generation is darker than the one before, and only an evicted page is
   }
 }
 
+test "a locked page is green, and no generation is" {
+  colors = PageColors.new(each(2..=aging.max_generations))
+  expect colors.pixel(:locked) == [63, 185, 80] and not colors.generations.has([63, 185, 80])
+}
+
 test "the ramp goes through cream, orange, pink and violet" {
   expect PageColors.new(5).generations == [
     [0xff, 0xf3, 0xb0],

@@ -109,6 +109,7 @@ pub spec fn ages_in_order(
     if generation_due(before, page, is_pass_due, accesses, settings) is some(due) {
       match after[page] {
         :resident(now) => now == due
+        :locked => due == 0
         :evicted => every other in after {
           if other is :resident(kept) { kept <= due }
         }
@@ -128,6 +129,17 @@ pub spec fn keeps_recent(pages: [Page], uses: [Int]) -> Bool {
       if pages.get(used) is some(:evicted) and pages[kept] is :resident(_) {
         any later in at + 1..uses.size { uses[later] == kept }
       }
+    }
+  }
+}
+
+// A locked page is in memory just when it has been used, so it's never evicted. No other is locked.
+pub spec fn keeps_locks(pages: [Page], is_locked: [Bool], uses: [Int]) -> Bool {
+  is_locked.size == pages.size and every page in 0..pages.size {
+    if is_locked[page] {
+      if uses.has(page) { pages[page] is :locked } else { pages[page] is :untouched }
+    } else {
+      pages[page] is not :locked
     }
   }
 }

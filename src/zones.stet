@@ -51,7 +51,7 @@ pub type Zone {
 pub fn Zone.new(settings: Settings, page_count: Size) -> Zone {
   Zone {
     settings,
-    table: PageTable.new(page_count, u8(settings.generations - 1)),
+    table: PageTable.new(List.filled(page_count, false), u8(settings.generations - 1)),
     free: settings.size,
   }
 }
