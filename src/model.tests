@@ -3,31 +3,46 @@ import sim
 import ./aging { Page }
 import ./palette { PageColors, Pixel }
 import ./reports { Burst, Report }
-import ./traces { Access }
+import ./traces { Access, Lock }
 import ./zones { Column, Settings }
 
 // A slow, obvious zone that's written from the rules, and shares no code with the real one.
 type Model {
   settings: Settings,
+  locks: List<Lock>,
   resident: List<(Int, Int)> = [],  // Pages and their generations, in order of last use.
   seen: Set<Int> = Set(),
   is_awake: Bool = false,
   events: List<(Int, Event)> = [],  // All that has happened, in order, with its tick.
 }
 
-type Event = accessed(Int) | faulted | refaulted | stalled | woke(Int) | reclaimed(Int) | slept
+type Event =
+  | accessed(Int)
+  | faulted
+  | refaulted
+  | stalled
+  | stuck
+  | woke(Int)
+  | reclaimed(Int)
+  | slept
 
 fn Model.free(self) -> Int { @settings.size - @resident.size }
 
-fn Model.evict(edit self) -> Int {
-  oldest = @resident.map(entry => entry.1).max() else panic("nothing is resident")
-  at = @resident.find_where(entry => entry.1 == oldest) else panic("it was just found")
+fn is_in(locks: [Lock], page: Int) -> Bool { locks.any(lock => lock.first <= page <= lock.last) }
+
+fn Model.evict(edit self) -> Int? {
+  others = @resident.filter(entry => not is_in(@locks, entry.0))
+  oldest = try others.map(entry => entry.1).max()
+  at = @resident.find_where(entry => entry.1 == oldest and others.has(entry))
+    else panic("it was just found")
   @resident.remove(at).0
 }
 
 fn Model.step(edit self, tick: Int, accesses: [Access], rows: [Int]) -> Column {
   if tick % @settings.age_every == 0 {
-    for edit entry in @resident { entry.1 = min(entry.1 + 1, @settings.generations - 1) }
+    for edit entry in @resident {
+      if not is_in(@locks, entry.0) { entry.1 = min(entry.1 + 1, @settings.generations - 1) }
+    }
   }
 
   var stalls = 0, reclaimed = 0
@@ -40,7 +55,11 @@ fn Model.step(edit self, tick: Int, accesses: [Access], rows: [Int]) -> Column {
 
     @resident.retain(entry => entry.0 != access.page)
     if @free() - 1 < @settings.min {
-      _ = @evict()
+      if @evict() is none {
+        @events.push((tick, :stuck))
+        continue
+      }
+
       @events.push((tick, :stalled))
       stalls += 1
     }
@@ -56,7 +75,7 @@ fn Model.step(edit self, tick: Int, accesses: [Access], rows: [Int]) -> Column {
 
   kswapd_ran = @is_awake
   while @is_awake and reclaimed < @settings.batch {
-    page = @evict()
+    page = @evict() else break
     @events.push((tick, :reclaimed(page)))
     reclaimed += 1
     if @free() >= @settings.high {
@@ -67,7 +86,10 @@ fn Model.step(edit self, tick: Int, accesses: [Access], rows: [Int]) -> Column {
 
   generations = Map.of_pairs(@resident)
   pages = rows.map(page => {
-    if generations.get(page) is some(generation) { return Page.resident(u8(generation)) }
+    if generations.get(page) is some(generation) {
+      return if is_in(@locks, page) { Page.locked } else { Page.resident(u8(generation)) }
+    }
+
     if @seen.has(page) { Page.evicted } else { Page.untouched }
   })
 
@@ -75,16 +97,28 @@ fn Model.step(edit self, tick: Int, accesses: [Access], rows: [Int]) -> Column {
 }
 
 // Takes the accesses as they were written, in any order and with the pages' own numbers.
-pub fn columns(accesses: [Access], settings: Settings, ticks: Int) -> List<Column> {
+pub fn columns(
+  accesses: [Access],
+  settings: Settings,
+  ticks: Int,
+  locks: [Lock] = [],
+) -> List<Column> {
   rows = Set.of(accesses.map(access => access.page)).keys().sorted()
-  var model = Model { settings }, all = List<Column>()
+  var model = Model { settings, locks }, all = List<Column>()
   for tick in 0..ticks { all.push(model.step(tick, accesses, rows)) }
   all
 }
 
+// The first tick on which a stalled fault finds nothing to evict.
+pub fn stuck_on(accesses: [Access], settings: Settings, ticks: Int, locks: [Lock]) -> Int? {
+  var model = Model { settings, locks }
+  for tick in 0..ticks { _ = model.step(tick, accesses, []) }
+  model.events.first_where(entry => entry.1 is :stuck)?.0
+}
+
 // Steps through every tick, with its aging, and then reads the numbers off the events.
-pub fn report(accesses: [Access], settings: Settings, ticks: Int) -> Report {
-  var model = Model { settings }, bursts = List<Burst>()
+pub fn report(accesses: [Access], settings: Settings, ticks: Int, locks: [Lock] = []) -> Report {
+  var model = Model { settings, locks }, bursts = List<Burst>()
   for tick in 0..ticks { _ = model.step(tick, accesses, []) }
   events = model.events
   for start, (first, event) in events {
@@ -116,8 +150,15 @@ pub fn report(accesses: [Access], settings: Settings, ticks: Int) -> Report {
 
 // Checks every pixel of a PPM against the model's columns and README.md's key to the colors. The
 // generations' shades come from the palette, which has tests of its own.
-pub fn expect_picture(file: [u8], accesses: [Access], settings: Settings, ticks: Int, scale: Int) {
-  strip = columns(accesses, settings, ticks)
+pub fn expect_picture(
+  file: [u8],
+  accesses: [Access],
+  settings: Settings,
+  ticks: Int,
+  scale: Int,
+  locks: [Lock] = [],
+) {
+  strip = columns(accesses, settings, ticks, locks)
   width = ticks * scale
   height = (6 + strip[0].pages.size) * scale
   pixels = file.strip_prefix("P6\n{width} {height}\n255\n") else panic("the header is wrong")
@@ -198,4 +239,28 @@ pub fn any_accesses(bursts: Int) -> List<Access> {
   }
 
   accesses
+}
+
+// Locks on a few of those pages or on many, which may overlap or name others.
+pub fn any_locks() -> List<Lock> {
+  var locks = List<Lock>()
+  for _ in 0..=Sim.below(3) {
+    first = Sim.below(18)
+    locks.push(Lock { first, last: first + sim.one_of([0, 0, 1, 2, 6]) })
+  }
+
+  locks
+}
+
+// Calls `check` with every set of watermarks for a zone of up to 6 pages.
+pub fn for_small_settings(check: fn(Settings)) {
+  for size in 1..=6 {
+    for high in 0..=size {
+      for low in 0..=high {
+        for least in 0..=min(low, size - 1) {
+          check(Settings { size, min: least, low, high, batch: 1, age_every: 3, generations: 3 })
+        }
+      }
+    }
+  }
 }

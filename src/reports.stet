@@ -43,6 +43,7 @@ spec fn covers(bursts: [Burst], tick: Int) -> Bool {
 // Replays the trace in a fresh zone. It makes no aging passes, which would cost time on idle ticks.
 // They change no number, since the page that has been idle longest is always among the oldest.
 pub fn replay(trace: Trace, settings: Settings, ticks: TickCount) -> Report {
+  proved require rules.has_room(trace.is_locked, trace.pages_before(ticks), settings)
   claim result.accesses == trace.pages_before(ticks).size
   claim result.refaults <= result.faults <= result.accesses
 
@@ -63,7 +64,7 @@ pub fn replay(trace: Trace, settings: Settings, ticks: TickCount) -> Report {
   spec has_strip = strips.plain_replay(trace, settings, ticks) returns _
   spec strip = strips.plain_replay(trace, settings, ticks)
   last_ticks = last_access_ticks(trace, ticks)
-  var zone = Zone.new(settings, trace.page_count), report = Report {}, tick = 0
+  var zone = Zone.new(settings, trace.is_locked), report = Report {}, tick = 0
   while tick < ticks {
     invariant 0 <= tick <= ticks
     invariant zone.settings == settings and zone.table.pages.size == trace.page_count

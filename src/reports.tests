@@ -1,12 +1,20 @@
 import random
 import sim
 import ./model { any_accesses, any_settings }
-import ./traces { Access }
+import ./traces { Access, Lock }
 
 const small = Settings { size: 6, min: 1, low: 2, high: 4, batch: 2, age_every: 8, generations: 8 }
 
-fn expect_same_as_model(accesses: [Access], settings: Settings, ticks: TickCount) {
-  expect replay(Trace.new(accesses), settings, ticks) == model.report(accesses, settings, ticks)
+// If the locks leave no room on some tick, this compares the ticks before it.
+fn expect_same_as_model(
+  accesses: [Access],
+  settings: Settings,
+  most_ticks: TickCount,
+  locks: [Lock] = [],
+) {
+  ticks: Int = model.stuck_on(accesses, settings, most_ticks, locks) else most_ticks
+  expect replay(Trace.new(accesses, locks), settings, ticks)
+    == model.report(accesses, settings, ticks, locks)
 }
 
 test "a report matches the model, whether it ends before the trace or after" (bursts: u8) {
@@ -15,27 +23,16 @@ test "a report matches the model, whether it ends before the trace or after" (bu
   expect_same_as_model(accesses, any_settings(), max(length + Sim.below(40) - 30, 0))
 }
 
+test "a report with locked pages matches the model" (bursts: u8) {
+  expect_same_as_model(any_accesses(bursts % 32), any_settings(), Sim.below(200), model.any_locks())
+}
+
 test "a report matches the model for every small set of watermarks, wherever it ends" {
   trace = traces.parse("0 0 1 2\n1 3 0\n2 4 5 6 7 4\n3 1\n10 2 3\n11 0 7 6\n14 5")
-  for size in 1..=6 {
-    for high in 0..=size {
-      for low in 0..=high {
-        for least in 0..=min(low, size - 1) {
-          settings = Settings {
-            size,
-            min: least,
-            low,
-            high,
-            batch: 1,
-            age_every: 3,
-            generations: 3,
-          }
-
-          for ticks in 1..=22 { expect_same_as_model(trace.accesses, settings, ticks) }
-        }
-      }
-    }
-  }
+  locks = each<List<Lock>>([], [Lock { first: 0, last: 0 }], [Lock { first: 1, last: 3 }])
+  model.for_small_settings(settings => {
+    for ticks in 1..=22 { expect_same_as_model(trace.accesses, settings, ticks, locks) }
+  })
 }
 
 test "a report on a large zone matches the model" {

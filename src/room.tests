@@ -1,3 +1,5 @@
+import sim
+import ./model
 import ./traces { Lock }
 
 // Three pages fit above min.
@@ -20,4 +22,13 @@ test "accesses after the last tick need no room" {
   trace = with_locks("0 10 11 12\n5 13 14 15")
   expect runs_out_on(trace, small, 5) is none
   expect runs_out_on(trace, small, 6) == 5
+}
+
+test "room runs out just when the model's fault finds nothing to evict" (bursts: u8) {
+  accesses = model.any_accesses(bursts % 32)
+  settings = model.any_settings()
+  locks = model.any_locks()
+  ticks = Sim.below(200)
+  expect runs_out_on(Trace.new(accesses, locks), settings, ticks)
+    == model.stuck_on(accesses, settings, ticks, locks)
 }

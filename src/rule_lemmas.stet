@@ -20,9 +20,9 @@ pub proof fn wanted_after(before: [Page], accesses: [Access], at: Int) {
 pub proof fn kept_or_lost(before: [Page], after: [Page], accesses: [Access]) {
   require after.size == before.size
   require every page in 0..after.size {
-    if after[page] is :resident(_) { is_wanted(before, accesses, page) }
+    if after[page] is :resident(_) | :locked { is_wanted(before, accesses, page) }
   }
 
-  claim lost_count(before, after, accesses) + after.count(page => page is :resident(_))
+  claim lost_count(before, after, accesses) + after.count(page => page is :resident(_) | :locked)
     == wanted_count(before, accesses)
 }

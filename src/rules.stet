@@ -22,6 +22,7 @@ pub spec fn hold_on(tick: Tick, strip: [Frozen<Column>], trace: Trace, settings:
     and evicts_only_when_due(before, column, trace.accesses_at(tick), settings)
     and ages_in_order(before, column.pages, is_pass_due, trace.accesses_at(tick), settings)
     and keeps_recent(column.pages, trace.pages_before(tick + 1))
+    and keeps_locks(column.pages, trace.is_locked, trace.pages_before(tick + 1))
 }
 
 // The harm that reclaim mustn't do: it takes no page while memory is plentiful, and none at all if
@@ -33,7 +34,7 @@ pub spec fn spares_pages(pages: [Page], free: Int, settings: Settings) -> Bool {
 
 // Resident pages plus free pages equal the zone's size, and at least `min` are free.
 pub spec fn is_balanced(column: Column, settings: Settings) -> Bool {
-  column.pages.count(page => page is :resident(_)) + column.free == settings.size
+  column.pages.count(page => page is :resident(_) | :locked) + column.free == settings.size
     and column.free - column.reclaimed >= settings.min
 }
 
@@ -43,19 +44,25 @@ pub spec fn stays_awake(column: Column, settings: Settings) -> Bool {
 }
 
 // kswapd works just when it was already awake or finds fewer than `low` pages free. It then evicts
-// a whole batch, or what it takes to reach `high`. A fault only stalls at `min`.
+// a whole batch, or what it takes to reach `high`, or all that isn't locked, whichever is least. A
+// fault only stalls at `min`.
 pub spec fn obeys_watermarks(was_awake: Bool, column: Column, settings: Settings) -> Bool {
   found_free = column.free - column.reclaimed
   must_work = was_awake or found_free < settings.low
+  unlocked = settings.size - found_free - column.pages.count(page => page is :locked)
   column.kswapd_ran == must_work
     and column.reclaimed
-      == if must_work { min(settings.batch, settings.high - found_free) } else { 0 }
+      == if must_work {
+        min(min(settings.batch, settings.high - found_free), unlocked)
+      } else {
+        0
+      }
     and (column.stalls == 0 or found_free == settings.min)
 }
 
 // Whether a page would be in memory after a tick's accesses, if nothing were evicted.
 pub spec fn is_wanted(before: [Page], accesses: [Access], page: Int) -> Bool {
-  before.get(page) is some(:resident(_)) or any access in accesses { access.page == page }
+  before.get(page) is some(:resident(_) | :locked) or any access in accesses { access.page == page }
 }
 
 pub spec fn wanted_count(before: [Page], accesses: [Access]) -> Int {
@@ -65,7 +72,7 @@ pub spec fn wanted_count(before: [Page], accesses: [Access]) -> Int {
 // The pages that were in memory at some point in a tick, and aren't at its end.
 pub spec fn lost_count(before: [Page], after: [Page], accesses: [Access]) -> Int {
   range_list(0, before.size).count(page => {
-    is_wanted(before, accesses, page) and after.get(page) is not some(:resident(_))
+    is_wanted(before, accesses, page) and after.get(page) is not some(:resident(_) | :locked)
   })
 }
 
@@ -93,6 +100,7 @@ pub spec fn generation_due(
   settings: Settings,
 ) -> Int? {
   if any access in accesses { access.page == page } { return 0 }
+  if before.get(page) is some(:locked) { return 0 }
   some(:resident(was)) = before.get(page) else return none
   if is_pass_due { min(was + 1, settings.generations - 1) } else { Int(was) }
 }
@@ -121,8 +129,8 @@ pub spec fn ages_in_order(
   }
 }
 
-// Eviction takes the page that has been idle longest. `uses` has the page of each access so far, in
-// order, and every resident page comes after the last use of every evicted one.
+// Eviction takes the unlocked page that has been idle longest. `uses` has the page of each access
+// so far, in order, and every unlocked resident page comes after the last use of every evicted one.
 pub spec fn keeps_recent(pages: [Page], uses: [Int]) -> Bool {
   every at, used in uses {
     every kept in 0..pages.size {

@@ -14,6 +14,10 @@ pub data Replay { settings: Settings, strip: Strip }
 
 // Replays the trace in a fresh zone for each set of watermarks.
 pub fn replay_each(trace: Trace, sets: [Settings], ticks: TickCount) -> List<Replay> {
+  proved require every settings in sets {
+    rules.has_room(trace.is_locked, trace.pages_before(ticks), settings)
+  }
+
   claim result.size == sets.size
   claim every at, settings in sets {
     result[at].settings == settings and identical(result[at].strip, replay(trace, settings, ticks))
@@ -24,12 +28,13 @@ pub fn replay_each(trace: Trace, sets: [Settings], ticks: TickCount) -> List<Rep
 
 // Steps through every tick. This defines the strip, and the program runs `replay` in its place.
 pub fn plain_replay(trace: Trace, settings: Settings, ticks: TickCount) -> Strip {
+  proved require rules.has_room(trace.is_locked, trace.pages_before(ticks), settings)
   claim result.size == ticks
   claim every tick in 0..ticks { rules.hold_on(tick, result, trace, settings) }
   claim terminates
   claim never panics  // `same as` says nothing of the calls on which this function panics.
 
-  var zone = Zone.new(settings, trace.page_count), strip = Strip()
+  var zone = Zone.new(settings, trace.is_locked), strip = Strip()
   for tick in 0..ticks {
     invariant zone.is_kswapd_awake
       == (tick > 0 and rules.stays_awake(strip[tick - 1].value, settings))
@@ -53,10 +58,11 @@ pub fn plain_replay(trace: Trace, settings: Settings, ticks: TickCount) -> Strip
 
 // Skips each run of ticks in which nothing happens.
 pub fn replay(trace: Trace, settings: Settings, ticks: TickCount) -> Strip {
+  proved require rules.has_room(trace.is_locked, trace.pages_before(ticks), settings)
   claim same as plain_replay
   claim result.size == ticks
 
-  var zone = Zone.new(settings, trace.page_count), strip = Strip(), tick = 0
+  var zone = Zone.new(settings, trace.is_locked), strip = Strip(), tick = 0
   while tick < ticks {
     invariant 0 <= tick <= ticks and strip.size == tick
     invariant identical(zone, plain_replay.after(tick).zone)

@@ -1,12 +1,19 @@
 import random
 import sim
-import ./traces { Access }
+import ./traces { Access, Lock }
 import ./model { any_accesses, any_settings }
 
-fn expect_same_as_model(accesses: [Access], settings: Settings, ticks: TickCount) {
-  strip = replay(Trace.new(accesses), settings, ticks)
+// If the locks leave no room on some tick, this compares the ticks before it.
+fn expect_same_as_model(
+  accesses: [Access],
+  settings: Settings,
+  most_ticks: TickCount,
+  locks: [Lock] = [],
+) {
+  ticks: Int = model.stuck_on(accesses, settings, most_ticks, locks) else most_ticks
+  strip = replay(Trace.new(accesses, locks), settings, ticks)
   expect strip.size == ticks
-  for tick, column in model.columns(accesses, settings, ticks) {
+  for tick, column in model.columns(accesses, settings, ticks, locks) {
     expect strip[tick].value == column
   }
 }
@@ -17,21 +24,14 @@ test "a replay matches the model, whether it ends before the trace or after" (bu
   expect_same_as_model(accesses, any_settings(), max(length + Sim.below(40) - 10, 0))
 }
 
+test "a replay with locked pages matches the model" (bursts: u8) {
+  expect_same_as_model(any_accesses(bursts % 32), any_settings(), Sim.below(200), model.any_locks())
+}
+
 test "a replay matches the model for every small set of watermarks" {
   trace = traces.parse("0 0 1 2\n1 3 0\n2 4 5 6 7\n3 1\n20 2 3\n21 0 7 6\n24 5")
-  for size in 1..=6 {
-    for high in 0..=size {
-      for low in 0..=high {
-        for least in 0..=min(low, size - 1) {
-          expect_same_as_model(
-            trace.accesses,
-            Settings { size, min: least, low, high, batch: 1, age_every: 3, generations: 3 },
-            40,
-          )
-        }
-      }
-    }
-  }
+  locks = each<List<Lock>>([], [Lock { first: 0, last: 0 }], [Lock { first: 1, last: 3 }])
+  model.for_small_settings(settings => expect_same_as_model(trace.accesses, settings, 40, locks))
 }
 
 // Generated zones are small. This one has hundreds of pages, large batches and every generation.
@@ -67,7 +67,7 @@ test "a replay of a large zone matches the model" {
 test "an idle run lasts until an access, an aging pass that matters, or the end" {
   trace = traces.parse("0 1\n500 1")
   settings = Settings { size: 4, min: 0, low: 1, high: 2, batch: 1, age_every: 10, generations: 2 }
-  var zone = Zone.new(settings, 1)
+  var zone = Zone.new(settings, trace.is_locked)
   expect idle_until(trace, zone, 0, 900) == 0
   _ = zone.step(0, trace.accesses_at(0))
   expect idle_until(trace, zone, 1, 900) == 10

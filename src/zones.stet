@@ -48,12 +48,17 @@ pub type Zone {
   claim rules.spares_pages(@table.pages, @free, @settings)
   claim @table.oldest == @settings.generations - 1
 
-pub fn Zone.new(settings: Settings, page_count: Size) -> Zone {
+pub fn Zone.new(settings: Settings, is_locked: [Bool]) -> Zone {
   Zone {
     settings,
-    table: PageTable.new(List.filled(page_count, false), u8(settings.generations - 1)),
+    table: PageTable.new(is_locked, u8(settings.generations - 1)),
     free: settings.size,
   }
+}
+
+// Whether each of these accesses could be given a page, without evicting one that's locked.
+pub spec fn Zone.has_room_for(self, accesses: [Access]) -> Bool {
+  rules.has_room(@table.is_locked, @table.uses + accesses.map(access => access.page), @settings)
 }
 
 // The column for a tick on which nothing happens.
@@ -77,6 +82,8 @@ pub spec fn Zone.rests_on(self, tick: Int) -> Bool {
 // Runs one tick: an aging pass if one is due, then the tick's accesses, and then kswapd.
 pub fn Zone.step(edit self, tick: Tick, accesses: [Access]) -> Column {
   require every access in accesses { 0 <= access.page < @table.pages.size }
+  proved require @has_room_for(accesses)
+  claim @table.is_locked == old @table.is_locked
   claim @settings == old @settings and result.pages == @table.pages
   claim rules.is_balanced(result, @settings) and result.free == @free
   claim rules.obeys_watermarks(old @is_kswapd_awake, result, @settings)
@@ -114,6 +121,8 @@ pub fn Zone.column(self, activity: Activity) -> Column {
 // doesn't visit every page.
 pub fn Zone.advance(edit self, accesses: [Access]) -> Activity {
   require every access in accesses { 0 <= access.page < @table.pages.size }
+  proved require @has_room_for(accesses)
+  claim @table.is_locked == old @table.is_locked
   claim @settings == old @settings
   claim rules.is_balanced(@column(result), @settings)
   claim rules.obeys_watermarks(old @is_kswapd_awake, @column(result), @settings)
@@ -139,12 +148,12 @@ pub fn Zone.advance(edit self, accesses: [Access]) -> Activity {
     invariant (stalls > 0) == (rules.wanted_count(old @table.pages, accesses[..at]) > room)
     invariant stalls >= rules.wanted_count(old @table.pages, accesses[..at]) - room
     invariant stalls > 0 or every page in 0..@table.pages.size {
-      (@table.pages[page] is :resident(_))
+      (@table.pages[page] is :resident(_) | :locked)
         == rules.is_wanted(old @table.pages, accesses[..at], page)
     }
 
     proof rules.wanted_after(old @table.pages, accesses, at)
-    if @table.pages[access.page] is not :resident(_) { faults += 1 }
+    if @table.pages[access.page] is :untouched | :evicted { faults += 1 }
     if @table.pages[access.page] is :evicted { refaults += 1 }
     if @access(access.page) { stalls += 1 }
   }
@@ -158,14 +167,16 @@ pub fn Zone.advance(edit self, accesses: [Access]) -> Activity {
 // Returns true if the access stalled, since it needed a page and only `min` were free.
 fn Zone.access(edit self, page: Size) -> Bool {
   proved require page < @table.pages.size
-  claim result == ((old @table.pages)[page] is not :resident(_) and old @free == @settings.min)
+  proved require @table.pages[page] is :locked
+    or @table.locked_count < @settings.size - @settings.min
+  claim result == ((old @table.pages)[page] is :untouched | :evicted and old @free == @settings.min)
 
   // Any other access evicts nothing.
   claim if not result {
-    @table.pages == (old @table.pages).with_item_at(page, :resident(0))
+    @table.pages == (old @table.pages).with_item_at(page, @table.when_touched(page))
   }
 
-  is_fault = @table.pages[page] is not :resident(_)
+  is_fault = @table.pages[page] is :untouched | :evicted
   must_stall = is_fault and @free == @settings.min
   if must_stall { _ = @table.evict_oldest() } else if is_fault { @free -= 1 }
 
@@ -173,18 +184,26 @@ fn Zone.access(edit self, page: Size) -> Bool {
   must_stall
 }
 
-// Returns the pages that kswapd evicted.
+fn Zone.evictable_count(self) -> Int {
+  claim result == aging.evictable_count(@table.pages)
+
+  @settings.size - @free - @table.locked_count
+}
+
+// Returns the pages that kswapd evicted. If only locked pages are left, it stays awake.
 fn Zone.run_kswapd(edit self) -> List<Size> {
-  claim (result.size > 0) == (old @is_kswapd_awake or old @free < @settings.low)
-  claim @is_kswapd_awake == (result.size > 0 and @free < @settings.high)
+  claim @is_kswapd_awake == ((old self).needs_kswapd() and @free < @settings.high)
   claim @free == old @free + result.size
   claim every page in result { page < @table.pages.size }
-  claim if result.size > 0 {
-    result.size == min(@settings.batch, @settings.high - old @free)
-  }
+  claim result.size
+    == if (old self).needs_kswapd() {
+      min(min(@settings.batch, @settings.high - old @free), (old self).evictable_count())
+    } else {
+      0
+    }
 
   if not @needs_kswapd() { return [] }
-  count = min(@settings.batch, @settings.high - @free)
+  count = min(min(@settings.batch, @settings.high - @free), @evictable_count())
   var evicted = List<Size>()
   evicted.reserve(count)
   for _ in 0..count {

@@ -1,8 +1,9 @@
 const small = Settings { size: 8, min: 1, low: 3, high: 6, batch: 1, age_every: 2, generations: 3 }
 
 // Runs a tick for each list of pages.
-fn run(settings: Settings, ticks: [List<Int>]) -> List<Column> {
-  var zone = Zone.new(settings, 10), columns = List<Column>()
+fn run(settings: Settings, ticks: [List<Int>], locked: [Int] = []) -> List<Column> {
+  is_locked = List.filled_by(10, page => locked.has(page))
+  var zone = Zone.new(settings, is_locked), columns = List<Column>()
   for tick, pages in ticks {
     columns.push(zone.step(tick, pages.map(page => Access { tick, page })))
   }
@@ -49,7 +50,7 @@ test "a zone of one page can be emptied on every tick" {
 }
 
 test "a tick's activity counts its faults, and names the pages that kswapd evicted" {
-  var zone = Zone.new(Settings { ..small, size: 4, low: 2, high: 3, batch: 2 }, 10)
+  var zone = Zone.new(Settings { ..small, size: 4, low: 2, high: 3, batch: 2 }, [false; 10])
   first = [5, 6, 5, 7].map(page => Access { tick: 0, page })
   expect zone.advance(first)
     == Activity { faults: 3, refaults: 0, stalls: 0, kswapd_ran: true, reclaimed: [6, 5] }
@@ -58,4 +59,23 @@ test "a tick's activity counts its faults, and names the pages that kswapd evict
   second = [5, 8, 9, 7].map(page => Access { tick: 1, page })
   expect zone.advance(second)
     == Activity { faults: 4, refaults: 2, stalls: 2, kswapd_ran: true, reclaimed: [8, 9] }
+}
+
+test "kswapd and a stalled fault both pass over a locked page" {
+  column = run(small, [[0, 1, 2, 3, 4, 5, 6, 7]], locked: [0, 2])[0]
+  expect (column.stalls, column.reclaimed, column.free) == (1, 1, 2)
+  expect column.pages[..5] == [:locked, :evicted, :locked, :evicted, :resident(0)]
+}
+
+test "kswapd stays awake if locked pages keep it from high, and evicts whatever else comes" {
+  columns = run(Settings { ..small, batch: 2 }, [[0, 1, 2, 3, 4, 5], [], [], [6], []], [0, 1, 2])
+  expect columns.map(column => column.reclaimed) == [2, 1, 0, 1, 0]
+  expect columns.map(column => column.free) == [4, 5, 5, 5, 5]
+  expect columns.all(column => column.kswapd_ran)
+}
+
+test "kswapd wakes below low even if every page is locked" {
+  columns = run(small, [[0, 1, 2, 3, 4], [5], []], locked: [0, 1, 2, 3, 4, 5])
+  expect columns.map(column => column.kswapd_ran) == [false, true, true]
+  expect columns.all(column => column.reclaimed == 0)
 }
