@@ -105,9 +105,9 @@ proof fn follows_idle(zone: Zone, start: Tick, end: Int, strip: [Frozen<Column>]
   }
 
   require follows(zone, start, strip, trace) and zone.table.uses == trace.pages_before(start)
-  require not zone.is_kswapd_awake and zone.free >= zone.settings.low
+  require not zone.is_kswapd_due()
   claim follows(zone, end, strip, trace) and zone.table.uses == trace.pages_before(end)
-  claim every tick in start..end { not strip[tick].kswapd_ran }
+  claim every tick in start..end { strip[tick].kswapd_ran == zone.is_kswapd_awake }
   decreases end - start
 
   if end > start {

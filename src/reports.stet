@@ -77,7 +77,6 @@ pub fn replay(trace: Trace, settings: Settings, ticks: TickCount) -> Report {
     }
 
     invariant if has_strip { follows(zone, tick, strip, trace) }
-    invariant zone.is_kswapd_awake or zone.free >= settings.low
     invariant zone.is_kswapd_awake == (report.bursts.last() is some(burst) and burst.is_unfinished)
     invariant if zone.is_kswapd_awake { report.bursts[report.bursts.size - 1].last == tick - 1 }
     invariant are_in_order(report.bursts, tick)
@@ -86,13 +85,16 @@ pub fn replay(trace: Trace, settings: Settings, ticks: TickCount) -> Report {
     }
 
     accesses = trace.accesses_at(tick)
-    if accesses.is_empty() and not zone.is_kswapd_awake {
+    if accesses.is_empty() and not zone.is_kswapd_due() {
       next_access: Int = trace.next_access(tick) else ticks
       proof if has_strip {
         follows_idle(zone, tick, min(next_access, ticks), strip, trace)
       }
 
       tick = min(next_access, ticks)
+
+      // If kswapd is awake, only locked pages are left, and its burst goes on.
+      if zone.is_kswapd_awake { report.bursts[report.bursts.size - 1].last = tick - 1 }
       continue
     }
 

@@ -70,3 +70,17 @@ test "a burst can start on the very last tick that a trace may have" {
       + "burst 2147483646-2147483646: free 1, reclaimed 2, returned 0, stalls 0, unfinished\n"
       + "total: accesses 5, faults 5, refaults 0, stalls 0, bursts 1, reclaimed 2, resident 3\n"
 }
+
+test "a burst that locked pages keep from high lasts to the end, and its idle ticks are skipped" {
+  trace = traces.parse("0 1 2 3\n4 4 5\n1000000000 4 1", [Lock { first: 1, last: 3 }])
+  expect replay(trace, small, 2_147_483_647).bursts == [
+    Burst {
+      first: 4,
+      last: 2_147_483_646,
+      free: 1,
+      reclaimed: 3,
+      returned: 1,
+      is_unfinished: true,
+    },
+  ]
+}

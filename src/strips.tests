@@ -77,3 +77,13 @@ test "an idle run lasts until an access, an aging pass that matters, or the end"
   expect idle_until(trace, zone, 11, 300) == 300
   expect idle_until(trace, zone, 501, 900) == 900
 }
+
+test "ticks are idle while kswapd is awake with only locked pages left" {
+  trace = traces.parse("0 1 2 3 4\n500 4", [Lock { first: 1, last: 2 }])
+  settings = Settings { size: 4, min: 0, low: 1, high: 3, batch: 1, age_every: 10, generations: 2 }
+  var zone = Zone.new(settings, trace.is_locked)
+  _ = zone.step(0, trace.accesses_at(0))
+  expect idle_until(trace, zone, 1, 900) == 1
+  _ = zone.step(1, [])
+  expect zone.is_kswapd_awake and idle_until(trace, zone, 2, 900) == 500
+}

@@ -62,11 +62,13 @@ pub spec fn Zone.has_room_for(self, accesses: [Access]) -> Bool {
 }
 
 // The column for a tick on which nothing happens.
-pub fn Zone.idle_column(self) -> Column { Column { pages: @table.pages, free: @free } }
+pub fn Zone.idle_column(self) -> Column {
+  Column { pages: @table.pages, free: @free, kswapd_ran: @is_kswapd_awake }
+}
 
 // The first tick from this one on that would change the zone without any access.
 pub fn Zone.next_change(self, tick: Tick) -> Int? {
-  if @needs_kswapd() { return tick }
+  if @is_kswapd_due() { return tick }
   if not @table.can_age() { return none }
   since_pass = tick % @settings.age_every
   if since_pass == 0 { tick } else { tick - since_pass + @settings.age_every }
@@ -74,9 +76,14 @@ pub fn Zone.next_change(self, tick: Tick) -> Int? {
 
 fn Zone.needs_kswapd(self) -> Bool { @is_kswapd_awake or @free < @settings.low }
 
+// Whether kswapd would wake or evict on a tick with no accesses. It may be awake and do neither.
+pub fn Zone.is_kswapd_due(self) -> Bool {
+  if @is_kswapd_awake { @evictable_count() > 0 } else { @free < @settings.low }
+}
+
 // Whether a tick with no accesses leaves the zone as it is.
 pub spec fn Zone.rests_on(self, tick: Int) -> Bool {
-  not @needs_kswapd() and (tick % @settings.age_every != 0 or not @table.can_age())
+  not @is_kswapd_due() and (tick % @settings.age_every != 0 or not @table.can_age())
 }
 
 // Runs one tick: an aging pass if one is due, then the tick's accesses, and then kswapd.
@@ -133,8 +140,11 @@ pub fn Zone.advance(edit self, accesses: [Access]) -> Activity {
   claim result.refaults <= result.faults <= accesses.size
   claim result.faults == result.reclaimed.size + result.stalls + old @free - @free
   claim every page in result.reclaimed { page < @table.pages.size }
-  claim if accesses.is_empty() and not (old self).needs_kswapd() {
-    identical(self, old self) and result.reclaimed.is_empty() and result.stalls == 0
+  claim if accesses.is_empty() and not (old self).is_kswapd_due() {
+    identical(self, old self)
+      and result.reclaimed.is_empty()
+      and result.stalls == 0
+      and result.kswapd_ran == @is_kswapd_awake
   }
 
   var faults = 0, refaults = 0, stalls = 0
