@@ -7,8 +7,10 @@ import sockets
 import tasks
 import ./picture { Factor, Layout }
 import ./reports
+import ./room
+import ./rules
 import ./strips { TickCount }
-import ./traces { Trace }
+import ./traces { Lock, Tick, Trace }
 import ./zones { GenerationCount, Positive, Settings }
 
 // Replays a page-access trace through a memory zone, and draws each page's age on each tick.
@@ -21,6 +23,7 @@ data Options {
   low: Size = 8,                     // kswapd wakes when fewer pages than this are free
   high: Size = 20,                   // kswapd sleeps when this many pages are free
   vs: List<Text>,                    // other watermarks to compare with those
+  lock: List<Text>,                  // a page, or a range FIRST-LAST, that's never evicted
   batch: Positive = 2,               // the most pages that kswapd evicts in a tick
   age_every: Positive = 8,           // ticks from one aging pass to the next
   generations: GenerationCount = 8,  // generations that a page ages through
@@ -29,7 +32,7 @@ data Options {
 }
 
 Options is cli.Cli {
-  trace as "TRACE", out as "-o --out FILE", vs as "--vs MIN,LOW,HIGH"
+  trace as "TRACE", out as "-o --out FILE", vs as "--vs MIN,LOW,HIGH", lock as "--lock PAGES"
 }
 
 const out_is_stdout: LogLine = "--out is standard output, which --report needs"
@@ -124,6 +127,41 @@ fn sets_from(options: Options) -> List<Settings> {
   sets
 }
 
+fn locks_from(options: Options) -> List<Lock> {
+  claim succeeds == every value in options.lock { traces.parse_lock(value) is not none }
+  claim if succeeds {
+    result.size == options.lock.size
+      and every at, value in options.lock { traces.parse_lock(value) == result[at] }
+  }
+
+  var locks = List<Lock>()
+  for value in options.lock {
+    lock = traces.parse_lock(value) else fail cli.invalid(
+      "heatstrip",
+      "--lock {value} must be a page, or FIRST-LAST with FIRST <= LAST",
+    )
+
+    locks.push(lock)
+  }
+
+  locks
+}
+
+spec fn all_have_room(trace: Trace, sets: [Settings], ticks: Int) -> Bool {
+  every settings in sets {
+    rules.has_room(trace.is_locked, trace.pages_before(ticks), settings)
+  }
+}
+
+// Every set is checked before any is drawn or printed, so that a refusal writes nothing.
+fn check_room(trace: Trace, sets: [Settings], ticks: TickCount) {
+  claim succeeds == all_have_room(trace, sets, ticks)
+
+  for at, settings in sets {
+    if room.runs_out_on(trace, settings, ticks) is some(tick) { fail NoRoom { set: at + 1, tick } }
+  }
+}
+
 // Also says which file the trace is in. That's none for a stream, which could come from any file.
 fn open_trace(path: Path?) -> (io.Reader, io.Stat?) {
   file = if path is some(input) {
@@ -197,6 +235,8 @@ fn save(out: Path?, fill: fn(fn([u8]) fails io.Error) fails io.Error) {
 
 // Only one set's numbers are in memory at a time.
 fn print_report(trace: Trace, sets: [Settings], ticks: TickCount) {
+  proved require all_have_room(trace, sets, ticks)
+
   // Each heading has the numbers that its set gives alone, and no set is left out.
   claim before reports.Report.text(report, number, settings) {
     number == reports.Report.text.calls.size + 1
@@ -213,6 +253,7 @@ fn print_report(trace: Trace, sets: [Settings], ticks: TickCount) {
 }
 
 type NoAccesses {}
+type NoRoom { set: Int, tick: Tick }
 type NotSaved { error: io.Error }
 type NotPrinted { error: io.Error }
 
@@ -224,10 +265,15 @@ fn run(options: Options) {
         and last sets_from(given) returned chosen
         and identical(given, options)
         and replayed_with == chosen
-        and last traces.parse(_) returned parsed
+        and last traces.parse(_, _) returned parsed
         and identical(parsed, replayed)
         and count == (options.ticks else replayed.length())
     }
+  }
+
+  // The trace is read with the options' locks, which every set then shares.
+  claim before traces.parse(_, locked) {
+    last locks_from(given) returned chosen and identical(given, options) and locked == chosen
   }
 
   // It's drawn at the options' scale, with room for every set and every page of the trace.
@@ -236,12 +282,12 @@ fn run(options: Options) {
       and identical(drawn_in, laid_out)
       and scale == options.scale
       and strip_count == 1 + options.vs.size
-      and last traces.parse(_) returned parsed
+      and last traces.parse(_, _) returned parsed
       and rows == parsed.page_count
   }
 
   // A run is refused for its size just when the picture that was asked for is too large.
-  claim (fails picture.TooLarge) == any traces.parse(_) returned parsed {
+  claim (fails picture.TooLarge) == any traces.parse(_, _) returned parsed {
     width = (options.ticks else parsed.length()) * options.scale
     height = picture.height_of(parsed.page_count, options.scale, 1 + options.vs.size)
     options.out is not none and not parsed.accesses.is_empty() and width * height > 250_000_000
@@ -266,7 +312,7 @@ fn run(options: Options) {
     last sets_from(given) returned chosen
       and identical(given, options)
       and reported_with == chosen
-      and last traces.parse(_) returned parsed
+      and last traces.parse(_, _) returned parsed
       and identical(parsed, reported)
       and count == (options.ticks else reported.length())
   }
@@ -282,6 +328,7 @@ fn run(options: Options) {
 
   check_outputs(options)
   sets = sets_from(options)
+  locks = locks_from(options)
   (reader, source) = open_trace(options.trace.path())
   if options.out is some(out) {
     check_out(out.path(), source) catch io.Error(error) { fail NotSaved { error } }
@@ -291,12 +338,18 @@ fn run(options: Options) {
     check_stdout(options.out?.path(), source) catch io.Error(error) { fail NotSaved { error } }
   }
 
-  trace = traces.parse(reader.read_all().utf8_lossy())
+  trace = traces.parse(reader.read_all().utf8_lossy(), locks)
   if trace.accesses.is_empty() { fail NoAccesses {} }
   ticks: Int = options.ticks else trace.length()
-  if options.out is some(out) {
-    strip_count = Factor.of(sets.size) else panic("no command line holds billions of options")
-    layout = Layout.of(ticks, trace.page_count, options.scale, strip_count)
+  strip_count = Factor.of(sets.size) else panic("no command line holds billions of options")
+  picture_layout: Layout? = if options.out is none {
+    none
+  } else {
+    Layout.of(ticks, trace.page_count, options.scale, strip_count)
+  }
+
+  check_room(trace, sets, ticks)
+  if options.out is some(out) and picture_layout is some(layout) {
     replays = strips.replay_each(trace, sets, ticks)
     save(out.path(), add => picture.draw(replays, layout, add)) catch error {
       fail NotSaved { error }
@@ -314,6 +367,12 @@ fn size_message(size: picture.TooLarge) -> LogLine {
   message
 }
 
+fn room_message(failure: NoRoom) -> LogLine {
+  var message: LogLine = "--lock leaves set {failure.set} no page to evict on tick {failure.tick}:"
+  message.add(" lock fewer pages or raise --size")
+  message
+}
+
 fn main() -> u8 {
   run(cli.read<Options>("heatstrip")) catch e {
     return match e {
@@ -323,6 +382,7 @@ fn main() -> u8 {
         io.report(1, "heatstrip: line {line.line_number}: {line.problem.message}")
       NoAccesses(_) => io.report(1, "heatstrip: the trace has no accesses")
       picture.TooLarge(size) => cli.report(cli.invalid("heatstrip", size_message(size)))
+      NoRoom(failure) => cli.report(cli.invalid("heatstrip", room_message(failure)))
       NotSaved(failure) if failure.error.reason is :canceled => 3  // The signal then ends the run.
       NotSaved(failure) => io.report(3, "heatstrip: the picture wasn't saved: {failure.error}")
       NotPrinted(failure) => io.report(3, "heatstrip: the report wasn't printed: {failure.error}")
