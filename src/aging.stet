@@ -30,6 +30,7 @@ pub type PageTable {
   claim every used in @uses { used < @pages.size }
   claim rules.keeps_locks(@pages, @is_locked, @uses)
   claim @locked_count == @pages.count(page => page is :locked)
+  claim @locked_count == rules.held_count(@is_locked, @uses)
   claim every p in 0..@pages.size {
     if @pages[p] is :resident(generation) {
       generation <= @oldest and @hand <= @last_use[p] < @uses.size and @uses[@last_use[p]] == p
@@ -59,11 +60,16 @@ pub proof fn keeps_recent_pages(table: PageTable) {
 // each side kept a page that the other had evicted, each would have been used after the other.
 pub proof fn keeps_same_pages(table: PageTable, other: [Page]) {
   require other.size == table.pages.size and rules.keeps_recent(other, table.uses)
-  require other.count(page => page is :resident(_)) == resident_count(table.pages)
+  require other.count(page => page is :resident(_) | :locked) == resident_count(table.pages)
+  require every p in 0..other.size { (other[p] is :locked) == (table.pages[p] is :locked) }
   require every p in 0..other.size { (other[p] is :untouched) == (table.pages[p] is :untouched) }
   claim every p in 0..other.size {
     (other[p] is :resident(_)) == (table.pages[p] is :resident(_))
   }
+
+  rules.locked_or_not(other)
+  rules.locked_or_not(table.pages)
+  rules.same_locked_count(other, table.pages)
 }
 
 pub fn PageTable.new(is_locked: [Bool], oldest: Generation) -> PageTable {
@@ -81,8 +87,10 @@ pub fn PageTable.touch(edit self, page: Size) {
   claim @pages == (old @pages).with_item_at(page, @when_touched(page))
   claim @uses == old @uses + [page]
 
-  if @is_locked[page] and @pages[page] is :untouched { @locked_count += 1 }
-  @pages[page] = @when_touched(page)
+  proof rules.held_after(@is_locked, @uses, page)
+  touched = @when_touched(page)
+  if touched is :locked and @pages[page] is :untouched { @locked_count += 1 }
+  @pages[page] = touched
   @last_use[page] = @uses.size
   @uses.push(page)
 }
@@ -101,6 +109,7 @@ pub fn PageTable.can_age(self) -> Bool {
 // Makes one aging pass.
 pub fn PageTable.age(edit self) {
   claim @pages.size == old @pages.size and resident_count(@pages) == resident_count(old @pages)
+  claim @is_locked == old @is_locked
   claim if not (old self).can_age() { identical(self, old self) }
   claim every p in 0..@pages.size {
     match (old @pages)[p] {

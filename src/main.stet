@@ -302,6 +302,16 @@ fn run(options: Options) {
 
   claim before io.save_or_print(_, _) { strips.replay_each returned _ }
 
+  // A run is only refused for its locks if a set has no room for them, and then writes nothing.
+  claim if fails NoRoom(_) {
+    io.save_or_print never called
+      and io.write_stdout never called
+      and any traces.parse(_, _) returned parsed {
+        last sets_from(_) returned chosen
+          and not all_have_room(parsed, chosen, options.ticks else parsed.length())
+      }
+  }
+
   // A run with --out only succeeds if the whole picture was drawn and saved.
   claim if succeeds and options.out is not none {
     io.save_or_print returned _ and picture.draw returned _
@@ -341,19 +351,16 @@ fn run(options: Options) {
   trace = traces.parse(reader.read_all().utf8_lossy(), locks)
   if trace.accesses.is_empty() { fail NoAccesses {} }
   ticks: Int = options.ticks else trace.length()
-  strip_count = Factor.of(sets.size) else panic("no command line holds billions of options")
-  picture_layout: Layout? = if options.out is none {
-    none
-  } else {
-    Layout.of(ticks, trace.page_count, options.scale, strip_count)
-  }
-
-  check_room(trace, sets, ticks)
-  if options.out is some(out) and picture_layout is some(layout) {
+  if options.out is some(out) {
+    strip_count = Factor.of(sets.size) else panic("no command line holds billions of options")
+    layout = Layout.of(ticks, trace.page_count, options.scale, strip_count)
+    check_room(trace, sets, ticks)  // A picture's size is reported first.
     replays = strips.replay_each(trace, sets, ticks)
     save(out.path(), add => picture.draw(replays, layout, add)) catch error {
       fail NotSaved { error }
     }
+  } else {
+    check_room(trace, sets, ticks)
   }
 
   if options.report {

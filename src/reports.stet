@@ -69,6 +69,7 @@ pub fn replay(trace: Trace, settings: Settings, ticks: TickCount) -> Report {
     invariant 0 <= tick <= ticks
     invariant zone.settings == settings and zone.table.pages.size == trace.page_count
     invariant zone.table.uses == trace.pages_before(tick)
+      and zone.table.is_locked == trace.is_locked
     invariant report.refaults <= report.faults <= report.accesses == zone.table.uses.size
     invariant report.faults == report.reclaimed + report.stalls + settings.size - zone.free
     invariant report.bursts.sum(burst => burst.reclaimed) == report.reclaimed
@@ -99,8 +100,9 @@ pub fn replay(trace: Trace, settings: Settings, ticks: TickCount) -> Report {
     }
 
     spec before = zone
-    activity = zone.advance(accesses)
     proof traces.pages_through(trace, tick)
+    proof rules.room_earlier(trace, tick + 1, ticks, settings)
+    activity = zone.advance(accesses)
     proof if has_strip {
       follows_tick(before, zone, zone.column(activity), tick, strip, trace)
     }

@@ -26,3 +26,78 @@ pub proof fn kept_or_lost(before: [Page], after: [Page], accesses: [Access]) {
   claim lost_count(before, after, accesses) + after.count(page => page is :resident(_) | :locked)
     == wanted_count(before, accesses)
 }
+
+// The pages in memory are those that are locked and those that can be evicted.
+pub proof fn locked_or_not(pages: [Page]) {
+  claim pages.count(page => page is :resident(_) | :locked)
+    == pages.count(page => page is :resident(_)) + pages.count(page => page is :locked)
+}
+
+pub proof fn same_locked_count(a: [Page], b: [Page]) {
+  require a.size == b.size
+    and every page in 0..a.size { (a[page] is :locked) == (b[page] is :locked) }
+  claim a.count(page => page is :locked) == b.count(page => page is :locked)
+}
+
+// One more use adds its page to those that are held, if it's locked and isn't among them.
+pub proof fn held_after(is_locked: [Bool], uses: [Int], used: Int) {
+  require 0 <= used < is_locked.size
+  claim held_count(is_locked, uses + [used])
+    == held_count(is_locked, uses) + Int(is_locked[used] and not uses.has(used))
+
+  count_differs_at(
+    range_list(0, is_locked.size),
+    used,
+    page => is_locked[page] and (uses + [used]).has(page),
+    page => is_locked[page] and uses.has(page),
+  )
+}
+
+// There's room for one more use just when its page is held already, or some page isn't.
+pub proof fn room_after(is_locked: [Bool], uses: [Int], used: Int, settings: Settings) {
+  require 0 <= used < is_locked.size
+  claim has_room(is_locked, uses + [used], settings)
+    == (has_room(is_locked, uses, settings)
+      and held_count(is_locked, uses) + Int(not (is_locked[used] and uses.has(used)))
+        <= settings.size - settings.min)
+
+  held_after(is_locked, uses, used)
+  prove every at in 0..uses.size { (uses + [used])[..at + 1] == uses[..at + 1] }
+  prove (uses + [used])[..uses.size + 1] == uses + [used]
+}
+
+// If there's room for some uses, there's room for the first of them.
+pub proof fn room_for_fewer(is_locked: [Bool], uses: [Int], fewer: [Int], settings: Settings) {
+  require fewer.size <= uses.size and fewer == uses[..fewer.size]
+  claim if has_room(is_locked, uses, settings) { has_room(is_locked, fewer, settings) }
+
+  prove every at in 0..fewer.size { fewer[..at + 1] == uses[..at + 1] }
+}
+
+// There's always room if the locked pages leave one page for the others.
+pub proof fn room_for_few_locks(is_locked: [Bool], uses: [Int], settings: Settings) {
+  require is_locked.count(each => each) < settings.size - settings.min
+  claim has_room(is_locked, uses, settings)
+
+  prove every at in 0..uses.size {
+    held_count(is_locked, uses[..at + 1]) <= is_locked.count(each => each)
+  } by {
+    held_at_most(is_locked, uses[..at + 1])
+  }
+}
+
+proof fn held_at_most(is_locked: [Bool], uses: [Int]) {
+  claim held_count(is_locked, uses) <= is_locked.count(each => each)
+}
+
+// If there's room up to some tick, there's room up to each one before it.
+pub proof fn room_earlier(trace: Trace, tick: Int, ticks: Int, settings: Settings) {
+  require tick <= ticks
+  claim if has_room(trace.is_locked, trace.pages_before(ticks), settings) {
+    has_room(trace.is_locked, trace.pages_before(tick), settings)
+  }
+
+  traces.pages_in_front(trace, tick)
+  traces.pages_in_front(trace, ticks)
+  room_for_fewer(trace.is_locked, trace.pages_before(ticks), trace.pages_before(tick), settings)
+}

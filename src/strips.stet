@@ -18,7 +18,7 @@ pub fn replay_each(trace: Trace, sets: [Settings], ticks: TickCount) -> List<Rep
     rules.has_room(trace.is_locked, trace.pages_before(ticks), settings)
   }
 
-  claim result.size == sets.size
+  claim result.size == sets.size and every each in result { each.strip.size == ticks }
   claim every at, settings in sets {
     result[at].settings == settings and identical(result[at].strip, replay(trace, settings, ticks))
   }
@@ -31,6 +31,14 @@ pub fn plain_replay(trace: Trace, settings: Settings, ticks: TickCount) -> Strip
   proved require rules.has_room(trace.is_locked, trace.pages_before(ticks), settings)
   claim result.size == ticks
   claim every tick in 0..ticks { rules.hold_on(tick, result, trace, settings) }
+
+  // Once a locked page has been accessed, it's in memory on every tick.
+  claim every access in trace.accesses {
+    every tick in access.tick..ticks {
+      if trace.is_locked[access.page] { result[tick].pages[access.page] is :locked }
+    }
+  }
+
   claim terminates
   claim never panics  // `same as` says nothing of the calls on which this function panics.
 
@@ -46,10 +54,12 @@ pub fn plain_replay(trace: Trace, settings: Settings, ticks: TickCount) -> Strip
       }
 
     invariant zone.table.uses == trace.pages_before(tick)
+      and zone.table.is_locked == trace.is_locked
     invariant every done in 0..tick { rules.hold_on(done, strip, trace, settings) }
 
-    strip.push(Frozen.of(zone.step(tick, trace.accesses_at(tick))))
     proof traces.pages_through(trace, tick)
+    proof rules.room_earlier(trace, tick + 1, ticks, settings)
+    strip.push(Frozen.of(zone.step(tick, trace.accesses_at(tick))))
     proof aging.keeps_recent_pages(zone.table)
   }
 
@@ -67,6 +77,8 @@ pub fn replay(trace: Trace, settings: Settings, ticks: TickCount) -> Strip {
     invariant 0 <= tick <= ticks and strip.size == tick
     invariant identical(zone, plain_replay.after(tick).zone)
     invariant identical(strip, plain_replay.after(tick).strip)
+    invariant zone.table.uses == trace.pages_before(tick)
+      and zone.table.is_locked == trace.is_locked
 
     end = idle_until(trace, zone, tick, ticks)
     if end > tick {
@@ -78,9 +90,13 @@ pub fn replay(trace: Trace, settings: Settings, ticks: TickCount) -> Strip {
         identical(plain_replay.after(i).strip, extended(strip, column, i - tick))
       }
 
+      spec grown = extended(strip, column, end - tick)
       strip.grow_by(end - tick, column)
+      prove identical(strip[..], grown)
       tick = end
     } else {
+      proof traces.pages_through(trace, tick)
+      proof rules.room_earlier(trace, tick + 1, ticks, settings)
       strip.push(Frozen.of(zone.step(tick, trace.accesses_at(tick))))
       tick += 1
     }

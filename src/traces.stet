@@ -11,6 +11,10 @@ pub data Access { tick: Tick, page: Int }
 // The pages to lock, from `first` to `last`, by the numbers that they have in the trace's text.
 pub data Lock { first: Int, last: Int }
 
+spec fn is_in(locks: [Lock], number: Int) -> Bool {
+  any lock in locks { lock.first <= number <= lock.last }
+}
+
 pub type Trace {
   pub readonly accesses: List<Access>,
   pub readonly page_count: Size,
@@ -24,6 +28,9 @@ pub type Trace {
 
 // The accesses may come in any order. Those of one tick keep theirs.
 pub fn Trace.new(take accesses: List<Access>, locks: [Lock] = []) -> Trace {
+  // Locks on pages that aren't accessed lock nothing.
+  claim result.is_locked.has(true) == any access in old accesses { is_in(locks, access.page) }
+
   accesses.sort_by_int(access => access.tick)
   var numbers = accesses.map(access => access.page)
   numbers.sort()
@@ -39,14 +46,30 @@ pub fn Trace.new(take accesses: List<Access>, locks: [Lock] = []) -> Trace {
 fn mark_locked(numbers: [Int], locks: [Lock]) -> List<Bool> {
   proved require numbers.is_sorted()
   claim result.size == numbers.size
-  claim every at, number in numbers {
-    result[at] == any lock in locks { lock.first <= number <= lock.last }
-  }
+  claim every at, number in numbers { result[at] == is_in(locks, number) }
 
   var is_locked = List.filled(numbers.size, false), at = 0
-  for lock in locks.sorted_by(each => each.first) {
+  in_order = locks.sorted_by(lock => lock.first)
+  for done, lock in in_order {
+    invariant 0 <= at <= numbers.size and is_locked.size == numbers.size
+    invariant every i, number in numbers { is_locked[i] == is_in(in_order[..done], number) }
+
+    // No page that has been passed is still to be marked.
+    invariant every i in 0..at {
+      is_locked[i] or every later in done..in_order.size { numbers[i] < in_order[later].first }
+    }
+
     at = max(at, numbers.partition_point(number => number < lock.first))
     while at < numbers.size and numbers[at] <= lock.last {
+      invariant 0 <= at <= numbers.size and is_locked.size == numbers.size
+      invariant at == numbers.size or lock.first <= numbers[at]
+      invariant every i, number in numbers {
+        is_locked[i]
+          == (is_in(in_order[..done], number) or (i < at and lock.first <= number <= lock.last))
+      }
+
+      invariant every i in 0..at { is_locked[i] or numbers[i] < lock.first }
+
       is_locked[at] = true
       at += 1
     }
@@ -75,6 +98,12 @@ pub fn Trace.accesses_at(self, tick: Tick) -> [Access] {
   @accesses[@count_before(tick)..@count_before(tick + 1)]
 }
 
+pub fn Trace.accesses_before(self, tick: Int) -> [Access] {
+  claim result == @accesses.filter(access => access.tick < tick)
+
+  @accesses[..@count_before(tick)]
+}
+
 // The page of each access that's made before this tick, in order.
 pub spec fn Trace.pages_before(self, tick: Int) -> [Int] {
   @accesses.filter(access => access.tick < tick).map(access => access.page)
@@ -89,6 +118,19 @@ pub proof fn pages_through(trace: Trace, tick: Tick) {
     == trace.accesses[..trace.count_before(tick)]
   prove trace.accesses.filter(access => access.tick < tick + 1)
     == trace.accesses[..trace.count_before(tick + 1)]
+}
+
+// The accesses before a tick are at the front of the trace.
+pub proof fn pages_in_front(trace: Trace, tick: Int) {
+  claim trace.pages_before(tick).size <= trace.accesses.size
+  claim every at, access in trace.accesses {
+    (at < trace.pages_before(tick).size) == (access.tick < tick)
+  }
+
+  claim every at, page in trace.pages_before(tick) { page == trace.accesses[at].page }
+
+  prove trace.accesses.filter(access => access.tick < tick)
+    == trace.accesses[..trace.accesses.partition_point(access => access.tick < tick)]
 }
 
 // The first tick from this one on that has an access.

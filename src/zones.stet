@@ -46,6 +46,7 @@ pub type Zone {
   claim if @is_kswapd_awake { @free < @settings.high }
   claim if @is_kswapd_awake { @table.pages.size > @settings.size - @settings.low }
   claim rules.spares_pages(@table.pages, @free, @settings)
+  claim rules.has_room(@table.is_locked, @table.uses, @settings)
   claim @table.oldest == @settings.generations - 1
 
 pub fn Zone.new(settings: Settings, is_locked: [Bool]) -> Zone {
@@ -59,6 +60,38 @@ pub fn Zone.new(settings: Settings, is_locked: [Bool]) -> Zone {
 // Whether each of these accesses could be given a page, without evicting one that's locked.
 pub spec fn Zone.has_room_for(self, accesses: [Access]) -> Bool {
   rules.has_room(@table.is_locked, @table.uses + accesses.map(access => access.page), @settings)
+}
+
+// The first of these accesses that would find no page to evict, since locked pages have taken all
+// but `min`. They never leave, so this can be told without making the accesses.
+pub fn Zone.first_without_room(self, accesses: [Access]) -> Access? {
+  require every access in accesses { 0 <= access.page < @table.pages.size }
+  claim (result is none) == @has_room_for(accesses)
+
+  spec all = @table.uses + accesses.map(access => access.page)
+  spec var uses = all[..@table.uses.size]
+  var arrived = Set<Int>()
+  for at, access in accesses {
+    invariant uses == all[..@table.uses.size + at]
+      and rules.has_room(@table.is_locked, uses, @settings)
+    invariant @table.locked_count + arrived.size == rules.held_count(@table.is_locked, uses)
+    invariant every page in 0..@table.pages.size {
+      (@table.pages[page] is :locked or arrived.has(page))
+        == (@table.is_locked[page] and uses.has(page))
+    }
+
+    invariant @table.locked_count + arrived.size <= @settings.size - @settings.min
+
+    proof rules.held_after(@table.is_locked, uses, access.page)
+    proof rules.room_after(@table.is_locked, uses, access.page, @settings)
+    spec uses = uses + [access.page]
+    proof rules.room_for_fewer(@table.is_locked, all, uses, @settings)
+    if @table.pages[access.page] is :locked or arrived.has(access.page) { continue }
+    if @table.locked_count + arrived.size >= @settings.size - @settings.min { return access }
+    if @table.is_locked[access.page] { arrived.add(access.page) }
+  }
+
+  none
 }
 
 // The column for a tick on which nothing happens.
@@ -89,7 +122,7 @@ pub spec fn Zone.rests_on(self, tick: Int) -> Bool {
 // Runs one tick: an aging pass if one is due, then the tick's accesses, and then kswapd.
 pub fn Zone.step(edit self, tick: Tick, accesses: [Access]) -> Column {
   require every access in accesses { 0 <= access.page < @table.pages.size }
-  proved require @has_room_for(accesses)
+  require @first_without_room(accesses) is none  // `same as` can't follow a `proved require`.
   claim @table.is_locked == old @table.is_locked
   claim @settings == old @settings and result.pages == @table.pages
   claim rules.is_balanced(result, @settings) and result.free == @free
@@ -150,6 +183,8 @@ pub fn Zone.advance(edit self, accesses: [Access]) -> Activity {
   var faults = 0, refaults = 0, stalls = 0
   spec room = @settings.size - @settings.min
   for at, access in accesses {
+    invariant @table.uses == old @table.uses + accesses[..at].map(each => each.page)
+    invariant @table.is_locked == old @table.is_locked
     invariant rules.ages_in_order(old @table.pages, @table.pages, false, accesses[..at], @settings)
 
     // Until the first stall, every page that's wanted is resident. After it, `room` of them are.
@@ -163,6 +198,7 @@ pub fn Zone.advance(edit self, accesses: [Access]) -> Activity {
     }
 
     proof rules.wanted_after(old @table.pages, accesses, at)
+    proof has_room_at(old self, accesses, at)
     if @table.pages[access.page] is :untouched | :evicted { faults += 1 }
     if @table.pages[access.page] is :evicted { refaults += 1 }
     if @access(access.page) { stalls += 1 }
@@ -172,6 +208,25 @@ pub fn Zone.advance(edit self, accesses: [Access]) -> Activity {
   reclaimed = @run_kswapd()
   proof rules.kept_or_lost(old @table.pages, @table.pages, accesses)
   Activity { faults, refaults, stalls, kswapd_ran, reclaimed }
+}
+
+// Each access finds its page locked in memory, or else room that locked pages haven't taken.
+proof fn has_room_at(zone: Zone, accesses: [Access], at: Int) {
+  require zone.has_room_for(accesses) and 0 <= at < accesses.size
+  require every access in accesses { 0 <= access.page < zone.table.pages.size }
+
+  spec uses = zone.table.uses + accesses[..at].map(access => access.page)
+  spec page = accesses[at].page
+  claim (zone.table.is_locked[page] and uses.has(page))
+    or rules.held_count(zone.table.is_locked, uses) < zone.settings.size - zone.settings.min
+
+  rules.room_for_fewer(
+    zone.table.is_locked,
+    zone.table.uses + accesses.map(access => access.page),
+    uses + [page],
+    zone.settings,
+  )
+  rules.room_after(zone.table.is_locked, uses, page, zone.settings)
 }
 
 // Returns true if the access stalled, since it needed a page and only `min` were free.
@@ -186,6 +241,8 @@ fn Zone.access(edit self, page: Size) -> Bool {
     @table.pages == (old @table.pages).with_item_at(page, @table.when_touched(page))
   }
 
+  proof rules.locked_or_not(@table.pages)
+  proof rules.room_after(@table.is_locked, @table.uses, page, @settings)
   is_fault = @table.pages[page] is :untouched | :evicted
   must_stall = is_fault and @free == @settings.min
   if must_stall { _ = @table.evict_oldest() } else if is_fault { @free -= 1 }
@@ -197,6 +254,7 @@ fn Zone.access(edit self, page: Size) -> Bool {
 fn Zone.evictable_count(self) -> Int {
   claim result == aging.evictable_count(@table.pages)
 
+  proof rules.locked_or_not(@table.pages)
   @settings.size - @free - @table.locked_count
 }
 
