@@ -62,32 +62,12 @@ pub proof fn room_after(is_locked: [Bool], uses: [Int], used: Int, settings: Set
         <= settings.size - settings.min)
 
   held_after(is_locked, uses, used)
-  prove every at in 0..uses.size { (uses + [used])[..at + 1] == uses[..at + 1] }
-  prove (uses + [used])[..uses.size + 1] == uses + [used]
 }
 
 // If there's room for some uses, there's room for the first of them.
 pub proof fn room_for_fewer(is_locked: [Bool], uses: [Int], fewer: [Int], settings: Settings) {
   require fewer.size <= uses.size and fewer == uses[..fewer.size]
   claim if has_room(is_locked, uses, settings) { has_room(is_locked, fewer, settings) }
-
-  prove every at in 0..fewer.size { fewer[..at + 1] == uses[..at + 1] }
-}
-
-// There's always room if the locked pages leave one page for the others.
-pub proof fn room_for_few_locks(is_locked: [Bool], uses: [Int], settings: Settings) {
-  require is_locked.count(each => each) < settings.size - settings.min
-  claim has_room(is_locked, uses, settings)
-
-  prove every at in 0..uses.size {
-    held_count(is_locked, uses[..at + 1]) <= is_locked.count(each => each)
-  } by {
-    held_at_most(is_locked, uses[..at + 1])
-  }
-}
-
-proof fn held_at_most(is_locked: [Bool], uses: [Int]) {
-  claim held_count(is_locked, uses) <= is_locked.count(each => each)
 }
 
 // If there's room up to some tick, there's room up to each one before it.
@@ -99,5 +79,4 @@ pub proof fn room_earlier(trace: Trace, tick: Int, ticks: Int, settings: Setting
 
   traces.pages_in_front(trace, tick)
   traces.pages_in_front(trace, ticks)
-  room_for_fewer(trace.is_locked, trace.pages_before(ticks), trace.pages_before(tick), settings)
 }

@@ -51,7 +51,6 @@ fn mark_locked(numbers: [Int], locks: [Lock]) -> List<Bool> {
   var is_locked = List.filled(numbers.size, false), at = 0
   in_order = locks.sorted_by(lock => lock.first)
   for done, lock in in_order {
-    invariant 0 <= at <= numbers.size and is_locked.size == numbers.size
     invariant every i, number in numbers { is_locked[i] == is_in(in_order[..done], number) }
 
     // No page that has been passed is still to be marked.
@@ -62,13 +61,10 @@ fn mark_locked(numbers: [Int], locks: [Lock]) -> List<Bool> {
     at = max(at, numbers.partition_point(number => number < lock.first))
     while at < numbers.size and numbers[at] <= lock.last {
       invariant 0 <= at <= numbers.size and is_locked.size == numbers.size
-      invariant at == numbers.size or lock.first <= numbers[at]
       invariant every i, number in numbers {
         is_locked[i]
           == (is_in(in_order[..done], number) or (i < at and lock.first <= number <= lock.last))
       }
-
-      invariant every i in 0..at { is_locked[i] or numbers[i] < lock.first }
 
       is_locked[at] = true
       at += 1

@@ -220,12 +220,6 @@ proof fn has_room_at(zone: Zone, accesses: [Access], at: Int) {
   claim (zone.table.is_locked[page] and uses.has(page))
     or rules.held_count(zone.table.is_locked, uses) < zone.settings.size - zone.settings.min
 
-  rules.room_for_fewer(
-    zone.table.is_locked,
-    zone.table.uses + accesses.map(access => access.page),
-    uses + [page],
-    zone.settings,
-  )
   rules.room_after(zone.table.is_locked, uses, page, zone.settings)
 }
 
@@ -254,7 +248,6 @@ fn Zone.access(edit self, page: Size) -> Bool {
 fn Zone.evictable_count(self) -> Int {
   claim result == aging.evictable_count(@table.pages)
 
-  proof rules.locked_or_not(@table.pages)
   @settings.size - @free - @table.locked_count
 }
 
