@@ -33,6 +33,29 @@ rise from 154 to 171.
 Set 1 is `--min`, `--low` and `--high`, and each `--vs MIN,LOW,HIGH` adds a set. Each replays the
 trace in a fresh zone, with the other options unchanged.
 
+## Locking pages
+
+Real programs lock their hot code in memory with mlock, so that reclaim can't take it. The example's
+code is in pages 0 to 11:
+
+    tmp/heatstrip examples/server.trace --lock 0-11 --report --scale 3 -o tmp/locked.ppm
+
+Their rows turn green, refaults fall from 154 to 144, and the report ends with:
+
+    total: accesses 599, faults 264, refaults 144, stalls 33, bursts 7, reclaimed 178, resident 53
+
+`--lock` takes one page, or a range `FIRST-LAST` that includes both ends, in decimal or as `0x2a`.
+It may be repeated, values may overlap, and a page that the trace never names is ignored. The locks
+apply to every set.
+
+A locked page comes into memory on its first access, by an ordinary fault. After that it counts as
+resident and stays in the youngest generation, and kswapd and stalled faults pass over it.
+
+Locking too much has a cost. Once more than `size - high` locked pages are in memory, kswapd can't
+reach `high`. If it wakes, it stays awake to the end and evicts every other page that it can, as
+`--lock 0-47` shows. Once there are `size - min`, a fault on any other page would have nothing to
+evict, so a run that has such a fault is refused, and nothing is saved or printed.
+
 ## Reading the picture
 
 | Where | Color | Meaning |
@@ -40,6 +63,7 @@ trace in a fresh zone, with the other options unchanged.
 | Top band | teal | kswapd is awake. It's brighter as free pages near `min`. |
 | Thin band below it | red | A fault stalled: only `min` pages were free, so it evicted one itself. |
 | A page's row | cream, orange, pink, violet | Its generation, from the youngest to the oldest. |
+| | green | It's locked in memory. |
 | | black | It was evicted. |
 | | dark gray | It hasn't been accessed yet. |
 
@@ -97,7 +121,8 @@ enough.
 ## The zone
 
 On each tick, resident pages age if a pass is due, then the accesses are made, and then kswapd
-runs. An eviction takes the page of the oldest generation that has been idle longest.
+runs. Of the pages that aren't locked, an eviction takes the one of the oldest generation that has
+been idle longest.
 
 | Option | Default | |
 |-|-|-|
@@ -106,6 +131,7 @@ runs. An eviction takes the page of the oldest generation that has been idle lon
 | `--low` | 8 | kswapd wakes when fewer than this are free. |
 | `--high` | 20 | kswapd sleeps when this many are free. |
 | `--vs` | | Another set of watermarks, as `MIN,LOW,HIGH`. It may be repeated. |
+| `--lock` | | A page, or a range `FIRST-LAST`, that's never evicted. It may be repeated. |
 | `--batch` | 2 | The most pages that kswapd evicts in a tick. |
 | `--age-every` | 8 | Ticks from one aging pass to the next. |
 | `--generations` | 8 | From 2 to 64. |
@@ -114,51 +140,64 @@ runs. An eviction takes the page of the oldest generation that has been idle lon
 | `-o`, `--out` | | Where to save the picture, or `-` for standard output. It's needed unless there's a `--report`. |
 | `--report` | | Print each set's bursts and totals. |
 
-The exit code is 1 for a mistake in the trace, 2 for a bad option, a trace that can't be read or a
-picture that's too large, and 3 if the picture can't be saved or the report can't be printed.
+The exit code is 1 for a mistake in the trace, 2 for a bad option, a trace that can't be read, a
+picture that's too large or locks that leave no room, and 3 if the picture can't be saved or the
+report can't be printed.
 
 ## What's proved
 
-These hold on every tick of the simulation, for any trace and any settings (src/rules.stet):
+These hold on every tick of the simulation, for any trace, settings and locks that aren't refused
+(src/rules.stet):
 - kswapd wakes when free pages fall below `low`, and sleeps only when they reach `high`. While it's
-  awake it evicts a whole batch, or just what it takes to reach `high`.
+  awake it evicts a whole batch, or just what it takes to reach `high`, or every page that isn't
+  locked, whichever is least.
 - Resident pages plus free pages equal the zone's size, and at least `min` pages are free.
 - The pages that leave memory are those that kswapd reclaims, and as many more as don't fit with
   `min` pages free. A tick has a stall just when some don't fit.
 - No page is shown as evicted while more than `high` pages are free, or ever if all of the trace's
   pages fit in the zone with `low` to spare.
-- An accessed page becomes the youngest generation. An idle page rises by one on an aging pass, up
-  to the oldest, and otherwise stays as it is. The only other thing that happens to either is
-  eviction.
-- No page is evicted while one stays that's older, or that has been idle longer.
+- An accessed page becomes the youngest generation. An idle page that isn't locked rises by one on
+  an aging pass, up to the oldest, and otherwise stays as it is. The only other thing that happens
+  to either is eviction.
+- No page is evicted while one stays that's older, or that's unlocked and has been idle longer.
+- A locked page is untouched until its first access. From then on it's in memory, and never ages or
+  is evicted. No other page is shown as locked.
 
 Around the simulation, it's also proved that:
-- Skipping idle ticks gives the same columns as stepping through them. A replay always ends, and
-  never panics, unless memory runs out (src/strips.stet).
+- Skipping idle ticks gives the same columns as stepping through them. A replay that isn't refused
+  always ends, and never panics, unless memory runs out (src/strips.stet).
 - The watermarks are accepted just when `min <= low <= high <= size` and `min < size`. What's drawn
   is the replay that each set gives alone of the trace that was read, in the sets' order, with the
   options' settings, ticks and scale, and with room for every set and every page's row. A run with
   `--out` only succeeds if drawing and saving did (src/main.stet).
-- A tick's top band gets kswapd's color just when it reclaimed a page, its thin band is red just
-  when a fault stalled, and an evicted page gets black (src/palette.stet).
+- A tick's top band gets kswapd's color just when kswapd was awake, its thin band is red just
+  when a fault stalled, an evicted page gets black, and a locked one gets green (src/palette.stet).
 - A run is refused for its size just when it has a picture, and the whole of that would have more
   than 250,000,000 pixels. No tick is replayed for such a picture, and nothing of it is saved or
   printed (src/main.stet).
+- The trace is read with the options' locks, and every set shares them (src/main.stet). A page is
+  locked just when its number is in one of them, so locks that name no page of the trace lock
+  nothing (src/traces.stet).
+- A run is only refused for its locks if, in some set, an access's page wouldn't fit above `min`
+  with the locked pages that have come in by then. Nothing is then saved or printed, and no run with
+  such an access is replayed (src/main.stet).
 
 Of the report's numbers, it's proved that:
 - Each set has the numbers that it gives alone, with or without a picture, and no set is left out.
   Nothing of the report is printed until any picture has been saved (src/main.stet).
 - A set's faults equal reclaimed plus stalls plus resident, and its bursts' `reclaimed` add up to
   the total's. `accesses` counts just those on the ticks that would be drawn (src/reports.stet).
-- A set's bursts are in order and never overlap. They cover just the ticks on which kswapd works in
-  its strip, which are those on which the top band is lit (src/reports.stet).
+- A set's bursts are in order and never overlap. They cover just the ticks on which kswapd is awake
+  in its strip, which are those on which the top band is lit (src/reports.stet).
 
 ## What's only tested
 
 The proofs begin with a trace that has been read, and stop at the choice of each cell's color and at
 the report's numbers. These are left to tests:
-- Reading the options and the trace, which includes the three numbers of a `--vs`, sorting the
-  trace's lines and giving each page a row.
+- Reading the options and the trace, which includes the three numbers of a `--vs` and the ends of a
+  `--lock`, sorting the trace's lines and giving each page a row.
+- That locks which name no page of the trace leave every byte of the picture and the report as it
+  is without them.
 - The shades: that kswapd's is teal and brightens toward `min`, and that each generation is darker
   than the last and is never black.
 - Putting the cells in their places in the PPM. Every pixel is checked against a separate, simple
@@ -168,7 +207,8 @@ the report's numbers. These are left to tests:
   exact value of each number but `accesses`. They're checked against the same model.
 - That a report alone spends no time on idle ticks. Its memory was only measured by hand.
 - The defaults, which the tests read from the table above.
-- The message for a picture that's too large, and that other mistakes are reported before it.
+- The messages for a picture that's too large and for locks that leave no room, with the set and the
+  tick, and that other mistakes are reported before them.
 - The exit codes, and that the picture goes to `--out`, whole or not at all, even after Ctrl-C.
 - That Ctrl-C, SIGTERM or SIGHUP stops a save without drawing the rest of the picture, or printing
   the report.
@@ -178,4 +218,4 @@ the report's numbers. These are left to tests:
 - The exact number of stalls on a tick, which the picture doesn't show.
 
 Drawing checks at run time that each strip is as wide as the picture, and that each cell has a page
-and a color.
+and a color. Each tick that's run for a picture checks again that its accesses have room.

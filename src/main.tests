@@ -855,3 +855,19 @@ test "README.md's comparison is what the example gives" with scenarios {
     expect readme.contains("prints:\n\n{indented.join("")}\n")
   })
 }
+
+test "README.md's locks give what it says on the example" with scenarios {
+  text = example.utf8_lossy()
+  with_tool(() => {
+    result = run_command("- --lock 0-11 --report -o out", input: text)
+    total = result.stdout.lines().last() else panic("nothing was printed")
+    expect total.contains("refaults 144") and readme.contains("ends with:\n\n    {total}\n")
+
+    // The example's first 12 rows are its pages 0 to 11.
+    file = read_file_bytes("out") else panic("nothing was saved")
+    locks = [Lock { first: 0, last: 11 }]
+    model.expect_picture(file, traces.parse(text).accesses, documented_settings(), 400, 1, locks)
+    too_many = run_command("- --lock 0-47 --report", input: text).stdout
+    expect too_many.contains("burst 76-399: ") and too_many.contains(", unfinished\n")
+  })
+}
