@@ -172,3 +172,21 @@ test "$(grep -c '^burst .*: free 0, reclaimed 100000, .*, stalls 0$' long.txt)" 
 faults='total: accesses 2000000, faults 2000000, refaults 1000000'
 test "$(grep '^total' long.txt)" = "$faults, stalls 0, bursts 16, reclaimed 1600000, resident 400000
 $faults, stalls 1500007, bursts 0, reclaimed 0, resident 499993"
+
+# 20,000 overlapping locks take all of that zone but one page. So kswapd wakes once, evicts each
+# other page as it comes, and never reaches high.
+locked() { "$PROGRAM" long.trace --report --size 500000 --min 0 --low 1 --high 100000 "$@"; }
+locks="$(awk 'BEGIN { for (at = 0; at < 20000; at++) printf " --lock %d-499998", at }')"
+test "$(locked $locks --ticks 2147483647)" = "set 1: min 0, low 1, high 100000
+burst 499999000-2147483646: free 0, reclaimed 1000002, returned 500001, stalls 0, unfinished
+total: accesses 2000000, faults 1500001, refaults 500001, stalls 0, bursts 1, reclaimed 1000002,\
+ resident 499999"
+
+# With one more page locked, the next fault has nothing to evict.
+expect_exit 2 locked --lock 0-499999 > refused.txt
+test ! -s refused.txt
+
+# The largest picture, with kswapd awake throughout, ends in a locked page's green.
+echo '0 1 2 3 4' | "$PROGRAM" - --lock 2-4 --size 5 --min 0 --low 2 --high 3 --ticks 25000000 -o - |
+  tail -c 3 > last.pixel
+test "$(od -An -tx1 last.pixel | tr -d ' ')" = 3fb950
