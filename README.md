@@ -146,41 +146,38 @@ report can't be printed.
 
 ## What's proved
 
-These hold on every tick of the simulation, for any trace, settings and locks that aren't refused
-(src/rules.stet):
+These hold on every tick of the simulation, in any run that isn't refused (src/rules.stet):
 - kswapd wakes when free pages fall below `low`, and sleeps only when they reach `high`. While it's
   awake it evicts a whole batch, or just what it takes to reach `high`, or every page that isn't
   locked, whichever is least.
 - Resident pages plus free pages equal the zone's size, and at least `min` pages are free.
-- The pages that leave memory are those that kswapd reclaims, and as many more as don't fit with
-  `min` pages free. A tick has a stall just when some don't fit.
+- A tick has a stall just when the pages that it accesses, with those already in memory, wouldn't
+  leave `min` pages free. It loses just enough pages to fit, plus those that kswapd reclaims.
 - No page is shown as evicted while more than `high` pages are free, or ever if all of the trace's
   pages fit in the zone with `low` to spare.
 - An accessed page becomes the youngest generation. An idle page that isn't locked rises by one on
   an aging pass, up to the oldest, and otherwise stays as it is. The only other thing that happens
   to either is eviction.
-- No page is evicted while one stays that's older, or that's unlocked and has been idle longer.
+- No page is evicted while an unlocked page stays that's older, or that has been idle longer.
 - A locked page is untouched until its first access. From then on it's in memory, and never ages or
   is evicted. No other page is shown as locked.
 
 Around the simulation, it's also proved that:
-- Skipping idle ticks gives the same columns as stepping through them. A replay that isn't refused
+- Skipping idle ticks gives the same columns as stepping through them. The replay for a picture
   always ends, and never panics, unless memory runs out (src/strips.stet).
-- The watermarks are accepted just when `min <= low <= high <= size` and `min < size`. What's drawn
-  is the replay that each set gives alone of the trace that was read, in the sets' order, with the
-  options' settings, ticks and scale, and with room for every set and every page's row. A run with
-  `--out` only succeeds if drawing and saving did (src/main.stet).
-- A tick's top band gets kswapd's color just when kswapd was awake, its thin band is red just
-  when a fault stalled, an evicted page gets black, and a locked one gets green (src/palette.stet).
+- The watermarks are accepted just when `min <= low <= high <= size` and `min < size`
+  (src/main.stet).
+- Each set's strip is the replay that it gives alone, with the options' settings and ticks. The
+  picture is laid out at `--scale`, with room for every set and every page (src/main.stet).
+- A run with `--out` only succeeds if drawing and saving did (src/main.stet).
+- A tick's thin band is red just when a fault stalled, and its top band is unlit while kswapd
+  sleeps. An evicted page gets black, and a locked one gets green (src/palette.stet).
 - A run is refused for its size just when it has a picture, and the whole of that would have more
   than 250,000,000 pixels. No tick is replayed for such a picture, and nothing of it is saved or
   printed (src/main.stet).
-- The trace is read with the options' locks, and every set shares them (src/main.stet). A page is
-  locked just when its number is in one of them, so locks that name no page of the trace lock
-  nothing (src/traces.stet).
-- A run is only refused for its locks if, in some set, an access's page wouldn't fit above `min`
-  with the locked pages that have come in by then. Nothing is then saved or printed, and no run with
-  such an access is replayed (src/main.stet).
+- Every set has the same pages locked. A run is only refused for its locks if, in some set, a fault
+  on one of the run's ticks would find only `min` pages free and every resident page locked. No run
+  with such a fault is replayed, and the refusal saves and prints nothing (src/main.stet).
 
 Of the report's numbers, it's proved that:
 - Each set has the numbers that it gives alone, with or without a picture, and no set is left out.
@@ -188,7 +185,7 @@ Of the report's numbers, it's proved that:
 - A set's faults equal reclaimed plus stalls plus resident, and its bursts' `reclaimed` add up to
   the total's. `accesses` counts just those on the ticks that would be drawn (src/reports.stet).
 - A set's bursts are in order and never overlap. They cover just the ticks on which kswapd is awake
-  in its strip, which are those on which the top band is lit (src/reports.stet).
+  in its strip (src/reports.stet).
 
 ## What's only tested
 
@@ -196,16 +193,19 @@ The proofs begin with a trace that has been read, and stop at the choice of each
 the report's numbers. These are left to tests:
 - Reading the options and the trace, which includes the three numbers of a `--vs` and the ends of a
   `--lock`, sorting the trace's lines and giving each page a row.
-- That locks which name no page of the trace leave every byte of the picture and the report as it
-  is without them.
-- The shades: that kswapd's is teal and brightens toward `min`, and that each generation is darker
-  than the last and is never black.
+- That the pages which get locked are just those that `--lock` names. The check of a page's number
+  against the ranges is proved (src/traces.stet). Giving it every range, and locking the right page
+  by its answer, are only tested.
+- That locks which name no page of the trace change no byte of the picture or the report.
+- That the top band is lit whenever kswapd is awake, in a teal that brightens toward `min`.
+- That each generation is darker than the last, and is never black.
 - Putting the cells in their places in the PPM. Every pixel is checked against a separate, simple
   model, for generated traces and for the example. So is every column of a 600-page zone's replay.
   A picture of several sets is checked against their own pictures, with white rows between them.
 - The report's text, where one burst ends if the next starts straight after, `unfinished`, and the
   exact value of each number but `accesses`. They're checked against the same model.
-- That a report alone spends no time on idle ticks. Its memory was only measured by hand.
+- That the replay for a report ends, and spends no time on idle ticks. Its memory was only measured
+  by hand.
 - The defaults, which the tests read from the table above.
 - The messages for a picture that's too large and for locks that leave no room, with the set and the
   tick, and that other mistakes are reported before them.
