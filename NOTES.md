@@ -1,11 +1,7 @@
 # Notes
 
 ## Open questions about the spec
-- **What should happen when too many pages are locked?** The ticket doesn't say, so the rules below
-  decide. If locked pages keep kswapd from reaching `high`, it stays awake to the end (rule 1). If
-  they take all `size - min` pages and another page is then accessed, that fault would have to break
-  rule 3, 5 or 12, so the run is refused (rule 14). The other choice is to refuse both, whenever
-  more than `size - high` pages are locked, but that would turn away runs that break no rule.
+None.
 
 ## Rules that must always hold
 1. kswapd wakes when free pages fall below `low`, and goes back to sleep only when they reach
@@ -41,10 +37,12 @@
 - The zone starts empty. Aging passes fall on the multiples of `--age-every`.
 - kswapd looks at free pages once a tick, after the accesses. It starts evicting on the tick that it
   wakes, and the band covers that tick and the one on which it reaches `high`.
-- kswapd wakes below `low` even if every resident page is locked. While it's awake with nothing to
-  evict, its band is lit and its burst goes on, and such ticks count as idle.
-- A run that's refused for its locks gets exit code 2, and one line that names the first such set
-  and the fault's tick. Every other mistake, and a picture that's too large, is reported first.
+- kswapd wakes below `low` even if every resident page is locked, and stays awake while locks keep
+  it from `high`. While it has nothing to evict, its band is lit and its burst goes on, and such
+  ticks count as idle.
+- One set with no room for its locks refuses the whole run. That gets exit code 2, and one line that
+  names the first such set and the fault's tick. Every other mistake, and a picture that's too
+  large, is reported first.
 - A column shows the end of its tick. So a page that's accessed and evicted in one tick is black.
 - A line of a trace ends at LF, CR LF or CR.
 - Accesses on the same tick are made in the order that they're written.
