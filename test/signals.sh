@@ -1,6 +1,6 @@
 #!/bin/sh
-# Checks that a signal stops $PROGRAM's save without the rest of the picture being drawn. It counts
-# the bytes that are written after the signal, since the time would depend on the machine's load.
+# Checks that a signal stops $PROGRAM's save promptly. It counts the bytes that are written and the
+# processor time that's used after the signal, since the clock would depend on the machine's load.
 set -eu
 
 skip() {
@@ -10,9 +10,10 @@ skip() {
 
 # A shell's background job ignores SIGINT, unless env undoes that.
 env --default-signal true || skip "env has no --default-signal"
+test -r /proc/$$/stat || skip "there's no /proc to give a process's time"
 
 awk 'BEGIN { for (tick = 0; tick < 10000; tick++) print tick, tick }' > wide.trace
-a_third=100000000  # Of the picture's 300 MB.
+a_third=100000000  # Of the smallest picture's 300 MB.
 
 # Starts a save, and freezes it in its first third, at `before` bytes. `drawn` is then a link to the
 # unfinished file, which keeps all that was written after the program has removed its own name.
@@ -20,7 +21,7 @@ freeze_a_save() {
   for _ in 1 2 3 4 5 6 7 8 9 10; do
     rm -rf saves drawn
     mkdir saves
-    env --default-signal "$PROGRAM" wide.trace -o saves/out.ppm &
+    env --default-signal "$PROGRAM" "$@" -o saves/out.ppm &
     while [ -z "$(ls -A saves)" ]; do kill -0 $! || break; done
     if kill -STOP $! && ln "saves/$(ls -A saves)" drawn; then
       before="$(wc -c < drawn)"
@@ -35,19 +36,41 @@ freeze_a_save() {
   skip "the machine is too busy to catch a save early"
 }
 
-for signal in INT TERM HUP; do
-  freeze_a_save
-  kill -s $signal $!
+# The time that a process has spent in its own code, and that its finished children have, in ms.
+ms_in() { awk -v hz="$(getconf CLK_TCK)" "{ print int(\$$2 * 1000 / hz) }" "/proc/$1/stat"; }
+own_ms() { ms_in "$1" 14; }
+children_ms() { ms_in $$ 16; }
+
+# Sends the signal $1 to a save with the other arguments.
+expect_prompt_stop() {
+  signal="$1"
+  shift
+  freeze_a_save "$@"
+  spent=$(($(children_ms) + $(own_ms $!)))
+  kill -s "$signal" $!
   kill -CONT $!
   code=0
   wait $! || code=$?
 
-  written=$(($(wc -c < drawn) - before))
-  if [ $written -ge $a_third ]; then
-    echo "$written more bytes were drawn after SIG$signal" >&2
+  # The rest of the half second is for the system, which removes the file and frees the memory.
+  worked=$(($(children_ms) - spent))
+  if [ $worked -ge 200 ]; then
+    echo "$*: it worked for $worked ms after SIG$signal" >&2
     exit 1
   fi
 
-  test "$(kill -l $code)" = $signal
+  written=$(($(wc -c < drawn) - before))
+  if [ $written -ge $a_third ]; then
+    echo "$*: $written more bytes were drawn after SIG$signal" >&2
+    exit 1
+  fi
+
+  test "$(kill -l $code)" = "$signal"
   test -z "$(ls -A saves)"
-done
+}
+
+for each in INT TERM HUP; do expect_prompt_stop $each wide.trace; done
+
+# The widest picture, with kswapd awake throughout, has the rows that take longest to draw.
+echo '0 1' > one.trace
+expect_prompt_stop INT one.trace --lock 1 --size 2 --min 0 --low 2 --high 2 --ticks 35000000
