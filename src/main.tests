@@ -413,6 +413,25 @@ test "a save takes no more rows after a signal"
   expect rows == 3 and Fs.files.size == 0
 }
 
+// Nothing can cut a sync short, so a signal has to wait for all that it has to write.
+test "a save of any size never has more than 20 MB to sync"
+    with Signals = sockets.FakeSignals.new(), Fs, Disk, FileInfo, FileControl = FakeDisk.new() {
+  piece = List.filled(each(3000, 65_536), u8(7))
+  count = 45_000_000 / piece.size
+  var syncs = 0, unsynced = 0
+  save("out", add => {
+    for _ in 0..count {
+      add(piece)
+      unsynced += piece.size
+      expect unsynced <= 20_000_000
+      if Disk.sync_yielding.calls.size > syncs { unsynced = 0 }
+      syncs = Disk.sync_yielding.calls.size
+    }
+  })
+
+  expect Fs.files.get("out")?.size == count * piece.size
+}
+
 test "two runs that save to one file at once leave one of their pictures" with scenarios {
   with_tool(() => {
     pictures = [saved_by("in --scale 2"), saved_by("in --scale 3")]

@@ -1,3 +1,4 @@
+import sim
 import ./zones { Settings }
 
 const settings = Settings {
@@ -95,4 +96,33 @@ test "the limit is on the whole picture, with every strip and the rows between t
   expect Layout.of(10_000_000, 1, 1, 3).height == 25
   expect Layout.of(10_000_001, 1, 1, 3) fails TooLarge { width: 10_000_001, height: 25 }
   expect Layout.of(2_147_483_647, 1 << 56, 2_147_483_647, 2_147_483_647) fails TooLarge { .. }
+}
+
+// A save only notices a signal as it's given a piece.
+test "rows of any size come whole, in pieces that are quick to write" (more: u8) {
+  scale = sim.one_of([1, 2, 3, 100, 1000])
+  ticks = (1 + Int(more) * 400).ceil_div(scale)
+  count = if scale > 3 { 1 } else { 1 + Sim.below(4) }
+  strip = List.filled_by(ticks, tick => Frozen.of(Column { pages: [], free: tick }))
+  pixel_at = List.filled_by(ticks, tick => [u8.wrap(tick), u8.wrap(tick >> 8), u8.wrap(tick >> 16)])
+  var row = List<u8>()
+  for pixel in pixel_at {
+    for _ in 0..scale { row.extend(pixel) }
+  }
+
+  var sent = 0
+  draw_rows(
+    strip,
+    scale,
+    count,
+    piece => {
+      expect piece.size <= 65_536
+      at = sent % row.size
+      expect piece == row[at..at + piece.size]
+      sent += piece.size
+    },
+    column => pixel_at[column.free],
+  )
+
+  expect sent == row.size * count * scale
 }

@@ -55,13 +55,13 @@ expect_prompt_stop() {
   # The rest of the half second is for the system, which removes the file and frees the memory.
   worked=$(($(children_ms) - spent))
   if [ $worked -ge 200 ]; then
-    echo "$*: it worked for $worked ms after SIG$signal" >&2
+    echo "$1: it worked for $worked ms after SIG$signal" >&2
     exit 1
   fi
 
   written=$(($(wc -c < drawn) - before))
   if [ $written -ge $a_third ]; then
-    echo "$*: $written more bytes were drawn after SIG$signal" >&2
+    echo "$1: $written more bytes were drawn after SIG$signal" >&2
     exit 1
   fi
 
@@ -74,3 +74,12 @@ for each in INT TERM HUP; do expect_prompt_stop $each wide.trace; done
 # The widest picture, with kswapd awake throughout, has the rows that take longest to draw.
 echo '0 1' > one.trace
 expect_prompt_stop INT one.trace --lock 1 --size 2 --min 0 --low 2 --high 2 --ticks 35000000
+
+# These have the most columns that differ, the largest cells, the most pages and the most sets.
+awk 'BEGIN { for (tick = 0; tick < 35000000; tick += 64) print tick, 1 }' > aging.trace
+awk 'BEGIN { for (page = 0; page < 5000000; page++) print 0, page }' > tall.trace
+sets="$(awk 'BEGIN { for (at = 0; at < 20000; at++) printf " --vs 0,64,64" }')"
+expect_prompt_stop TERM aging.trace --age-every 1 --generations 64
+expect_prompt_stop HUP one.trace --scale 5976
+expect_prompt_stop INT tall.trace --ticks 49
+expect_prompt_stop TERM one.trace --ticks 1388 $sets
