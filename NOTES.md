@@ -23,6 +23,7 @@ None.
 13. Locking no page that the trace names changes nothing in the picture or the report.
 14. A run is refused for its locks just when, in some set and on a tick that's replayed, a fault
     would find only `min` pages free and every resident page locked.
+15. Ctrl-C, SIGTERM or SIGHUP stops a save promptly, and leaves no part of the picture.
 
 ## Other rules
 - The watermarks need `min <= low <= high <= size`, and `min < size`. If `low` equals `min`, kswapd
@@ -60,9 +61,14 @@ None.
   as `WIDTH by HEIGHT` and the limit in plain digits, and names `--ticks` and `--scale`. A bad
   option, an `--out` that could be the trace, a mistake in the trace and a trace with no accesses
   are reported first.
-- SIGINT, SIGTERM or SIGHUP stops a save without drawing the rest of the picture.
-- A file is saved whole or not at all, and Ctrl-C, SIGTERM and SIGHUP leave no part of one. After
-  SIGKILL or a power cut, a hidden `.saving~` file may stay until the next save to that name.
+- On an idle machine, Ctrl-C, SIGTERM or SIGHUP stops a save within half a second, whatever the
+  picture's shape. What has already gone to a pipe, a device, a stream or a descriptor stays there.
+- A file is saved whole or not at all. But a hidden `.saving~` file may stay, until the next save to
+  that name, after:
+  - Ctrl-\ (SIGQUIT), SIGKILL, or any other signal that ends the run, apart from those three.
+  - A power cut, memory running out, or a disk that fails to remove the file.
+  - A run that's held up, as by a stuck disk or a very busy machine, so that it hasn't removed the
+    file 5 s after one of those three, or at a further Ctrl-C that comes 200 ms or more after it.
 - With `-o` and `--report`, the report is printed only after the picture is saved, and not at all if
   a signal came during the save.
 - A report that can't be printed gets exit code 3, even if its reader just closed the pipe. A

@@ -211,7 +211,8 @@ the report's numbers. These are left to tests:
   tick, and that other mistakes are reported before them.
 - The exit codes, and that the picture goes to `--out`, whole or not at all, even after Ctrl-C.
 - That Ctrl-C, SIGTERM or SIGHUP stops a save without drawing the rest of the picture, or printing
-  the report.
+  the report. The tests limit the work, the writing and the syncing that's left after the signal.
+  The time itself was measured by hand, at up to 0.21 s for the largest pictures of six shapes.
 - That saving or printing never changes the trace. The shell still can: `-o - > my.trace` empties
   that file before heatstrip starts, and `cat x | heatstrip - -o - >> x` adds the picture to the end
   of x. The same goes for `--report`.

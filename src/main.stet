@@ -2,6 +2,7 @@
 must only panic explicitly
 
 import cli
+import file_changes
 import io
 import sockets
 import tasks
@@ -177,7 +178,7 @@ fn open_trace(path: Path?) -> (io.Reader, io.Stat?) {
 // Fails if saving to `out`, or printing if it's none, could damage the trace that's in `source`.
 fn check_out(out: Path?, source: io.Stat?) {
   if source is some(file) {
-    target = if out is some(path) { io.stat(path) } else { stdout_stat() }
+    target = if out is some(path) { io.stat(path) } else { stream_stat("/dev/stdout") }
     if target is some(stat) and stat.is_same_file(file) {
       fail cli.invalid("heatstrip", "--out is the trace")
     }
@@ -189,7 +190,7 @@ fn check_out(out: Path?, source: io.Stat?) {
 // Fails if printing the report could damage the trace that's in `source`, or if the picture would
 // go to the same place. A device such as /dev/null can take both.
 fn check_stdout(out: Path?, source: io.Stat?) {
-  stdout = stdout_stat() else return
+  stdout = stream_stat("/dev/stdout") else return
   if source is some(file) and stdout.is_same_file(file) {
     fail cli.invalid("heatstrip", "standard output is the trace")
   }
@@ -200,9 +201,14 @@ fn check_stdout(out: Path?, source: io.Stat?) {
   }
 }
 
-// Standard output is already open, so it can be printed to even where it can't be looked up.
-fn stdout_stat() -> io.Stat? {
-  io.stat("/dev/stdout") catch _ { none }
+// A standard stream is already open, so it can be printed to even where it can't be looked up.
+fn stream_stat(name: Path) -> io.Stat? {
+  io.stat(name) catch _ { none }
+}
+
+fn is_standard_stream(file: io.Stat) -> Bool {
+  streams = [stream_stat("/dev/stdout"), stream_stat("/dev/stderr")]
+  streams.any(stream => stream is some(stat) and stat.is_same_file(file))
 }
 
 // Whether this is a file that holds something other than a picture.
@@ -213,23 +219,49 @@ fn has_other_data(path: Path) -> Bool {
 
 // Saves or prints what `fill` adds. Ctrl-C cancels a save, which then removes its unfinished file.
 fn save(out: Path?, fill: fn(fn([u8]) fails io.Error) fails io.Error) {
-  claim if succeeds { io.save_or_print returned _ }
+  claim if succeeds {
+    io.save_or_print returned _ or file_changes.save_by_writer returned _
+  }
 
   // Signals aren't caught for a pipe or a device, which has nothing to remove, and may block.
   path = out else return io.save_or_print(none, fill)
   if io.stat(path) is some(stat) and stat.kind is not :file { return io.save_or_print(path, fill) }
 
   (_, received) = sockets.until_signal([:int, :term, :hup], 5s, () => {
-    io.save_or_print(path, add => fill(piece => {
+    save_file(path, add => fill(piece => {
       if not tasks.yield_now() { fail io.error(path, :canceled) }
       add(piece)
     }))
   })
 
-  // The signal only ends the run once main returns, so fail, or a report would still be printed.
+  // The signal only ends the run once it quits, so fail, or a report would still be printed.
   if received is some(signal) {
     Signals.exit_with_signal(signal)
     fail io.error(path, :canceled)
+  }
+}
+
+// A signal has to wait for any sync that has begun, so a file is synced after each of these.
+const bytes_per_sync = 16_000_000
+
+// A standard stream may lead to a file too, and so may a descriptor such as /dev/fd/3, which
+// `save_by_writer` calls invalid. Those are left to `save_or_print`, which writes them in place.
+fn save_file(path: Path, fill: fn(fn([u8]) fails io.Error) fails io.Error) {
+  if io.stat(path) is some(stat) and is_standard_stream(stat) {
+    return io.save_or_print(path, fill)
+  }
+
+  file_changes.save_by_writer(path, file => {
+    var synced = 0
+    fill(piece => {
+      file.add(piece)
+      if file.position() - synced >= bytes_per_sync {
+        file.sync()
+        synced = file.position()
+      }
+    })
+  }) catch io.Error { reason: :invalid, .. } {
+    io.save_or_print(path, fill)
   }
 }
 
@@ -301,10 +333,12 @@ fn run(options: Options) {
   }
 
   claim before io.save_or_print(_, _) { strips.replay_each returned _ }
+  claim before file_changes.save_by_writer(_, _, _) { strips.replay_each returned _ }
 
   // A run is only refused for its locks if a set has no room for them, and then writes nothing.
   claim if fails NoRoom(_) {
     io.save_or_print never called
+      and file_changes.save_by_writer never called
       and io.write_stdout never called
       and any traces.parse(_, _) returned parsed {
         last sets_from(_) returned chosen
@@ -314,7 +348,8 @@ fn run(options: Options) {
 
   // A run with --out only succeeds if the whole picture was drawn and saved.
   claim if succeeds and options.out is not none {
-    io.save_or_print returned _ and picture.draw returned _
+    (io.save_or_print returned _ or file_changes.save_by_writer returned _)
+      and picture.draw returned _
   }
 
   // The report is of the same trace, sets and ticks, whether or not there's a picture.
@@ -330,7 +365,10 @@ fn run(options: Options) {
   // It's printed just when it's asked for, and only after any picture has been saved.
   claim if succeeds and options.report { print_report returned _ }
   claim before io.write_stdout(_) {
-    options.report and (options.out is none or io.save_or_print returned _)
+    options.report
+      and (options.out is none
+        or io.save_or_print returned _
+        or file_changes.save_by_writer returned _)
   }
 
   // A report alone makes no strip.
@@ -357,6 +395,8 @@ fn run(options: Options) {
     check_room(trace, sets, ticks)  // A picture's size is reported first.
     replays = strips.replay_each(trace, sets, ticks)
     save(out.path(), add => picture.draw(replays, layout, add)) catch error {
+      // The signal ends the run here, since freeing the strips could take a second.
+      if error.reason is :canceled { tasks.quit(3) }
       fail NotSaved { error }
     }
   } else {
@@ -390,7 +430,6 @@ fn main() -> u8 {
       NoAccesses(_) => io.report(1, "heatstrip: the trace has no accesses")
       picture.TooLarge(size) => cli.report(cli.invalid("heatstrip", size_message(size)))
       NoRoom(failure) => cli.report(cli.invalid("heatstrip", room_message(failure)))
-      NotSaved(failure) if failure.error.reason is :canceled => 3  // The signal then ends the run.
       NotSaved(failure) => io.report(3, "heatstrip: the picture wasn't saved: {failure.error}")
       NotPrinted(failure) => io.report(3, "heatstrip: the report wasn't printed: {failure.error}")
     }

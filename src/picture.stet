@@ -11,6 +11,9 @@ const stall_rows = 2
 // The height, in cells, of the gap between one strip and the next.
 const separator_rows = 2
 
+// About how many pixels are drawn and passed on at once. A save can stop between these pieces.
+const piece_pixels = 16_384
+
 // The most pixels that a picture may have, with the bands and after scaling.
 pub const max_pixels = 250_000_000
 
@@ -50,7 +53,7 @@ pub fn Layout.of(ticks: Factor, page_count: Size, scale: Factor, strip_count: Fa
   Layout { page_count, scale, width: Int(width), height: Int(height) }
 }
 
-// Passes the file to `add` a row at a time, so that the whole picture is never in memory.
+// Passes the file to `add` in small pieces. Only one row of the picture is in memory at a time.
 pub fn draw<E>(replays: [Replay], layout: Layout, add: fn([u8]) fails E) {
   require every replay in replays { replay.strip.size * layout.scale == layout.width }
 
@@ -78,20 +81,28 @@ fn draw_strip<E>(replay: Replay, layout: Layout, add: fn([u8]) fails E) {
   }
 }
 
-// Draws `count` rows of cells that are all alike.
+// Draws `count` rows of cells that are all alike. The first row of pixels is passed on as it's
+// drawn, and the others repeat it.
 fn draw_rows<E>(
   strip: Strip,
   scale: Factor,
-  count: Int,
+  count: Factor,
   add: fn([u8]) fails E,
   pixel_in: fn(Column) -> Pixel,
 ) {
   var row = List<u8>()
   row.reserve(strip.size * scale * 3)
-  for column in strip {
-    pixel = pixel_in(column.value)
-    for _ in 0..scale { row.extend(pixel) }
+  for columns in strip.chunks(piece_pixels.ceil_div(scale)) {
+    start = row.size
+    for column in columns {
+      pixel = pixel_in(column.value)
+      for _ in 0..scale { row.extend(pixel) }
+    }
+
+    add(row[start..])
   }
 
-  for _ in 0..count * scale { add(row) }
+  for _ in 1..count * scale {
+    for piece in row.chunks(piece_pixels * 3) { add(piece) }
+  }
 }

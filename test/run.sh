@@ -72,6 +72,18 @@ for way in by_name redirected open_to_write partly_read piped filtered named_pip
   done
 done
 
+# A stream or a descriptor that leads to a file is written in place, even by a link.
+ln -s /dev/stdout stdout.link
+ln -s /dev/stderr stderr.link
+: > stream.ppm
+ln stream.ppm same.ppm
+for way in by_name piped; do
+  "$way" stdout.link > stream.ppm && cmp same.ppm default.ppm || exit 1
+  "$way" stderr.link 2> stream.ppm && cmp same.ppm default.ppm || exit 1
+  "$way" /dev/stderr 2> stream.ppm && cmp same.ppm default.ppm || exit 1
+  "$way" /dev/fd/3 3> stream.ppm && cmp same.ppm default.ppm || exit 1
+done
+
 # If the trace is known to be in a file, any other file is replaced, and nothing is added to it.
 for way in by_name redirected descriptor; do
   cp "$example" other.trace
