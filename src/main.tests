@@ -296,6 +296,19 @@ test "a trace that's piped in isn't replaced by its picture" with scenarios {
   })
 }
 
+test "a trace that tee records at --out isn't replaced by its picture" with scenarios {
+  with_tool(() => {
+    process = scenarios.start_command("- -o x")
+    write_file("x", "")
+    _ = tasks.sleep(1s)
+    process.type_text("0 1 2 3\n")
+    write_file("x", "0 1 2 3\n")
+    process.close_input()
+    expect process.wait_for_exit(1s) == 2 and read_file("x") == "0 1 2 3\n"
+    expect process.stderr() == "heatstrip: --out isn't a PPM, and may be the trace (see --help)\n"
+  })
+}
+
 // A pipe may filter or unpack its file, so the file needn't be anything like what's read.
 test "a piped trace's picture only replaces a picture or an empty file" (rest: List<u8>)
     with scenarios {

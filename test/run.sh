@@ -72,6 +72,16 @@ for way in by_name redirected open_to_write partly_read piped filtered named_pip
   done
 done
 
+# A trace that's recorded at --out stays whole, whether it starts late or goes on after a pause.
+late() { sleep 1; cat "$example"; }
+paused() { head -n 50 "$example"; sleep 1; tail -n +51 "$example"; }
+recorded() { "$1" | tee recorded.trace | { sleep 0.3; "$PROGRAM" - -o recorded.trace; }; }
+for writer in late paused; do
+  rm -f recorded.trace
+  expect_exit 2 recorded $writer
+  cmp recorded.trace "$example"
+done
+
 # A stream or a descriptor that leads to a file is written in place, even by a link.
 ln -s /dev/stdout stdout.link
 ln -s /dev/stderr stderr.link
