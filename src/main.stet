@@ -335,6 +335,12 @@ fn run(options: Options) {
   claim before io.save_or_print(_, _) { strips.replay_each returned _ }
   claim before file_changes.save_by_writer(_, _, _) { strips.replay_each returned _ }
 
+  // --out is only judged once the whole trace has arrived, and nothing is drawn unless it passed.
+  claim before check_out(_, _) { io.Reader.read_all returned _ }
+  claim before picture.draw(_, _, _) {
+    last check_out(checked, _) returned _ and identical(checked, options.out?.path())
+  }
+
   // A run is only refused for its locks if a set has no room for them, and then writes nothing.
   claim if fails NoRoom(_) {
     io.save_or_print never called

@@ -309,6 +309,84 @@ test "a trace that tee records at --out isn't replaced by its picture" with scen
   })
 }
 
+table Holding | contents: Text?     | is_replaced: Bool {
+  missing     | none                | true
+  empty       | ""                  | true
+  picture     | "P6\n1 1\n255\nabc" | true
+  trace       | sample              | false
+  notes       | "notes"             | false
+}
+
+type PipeStep = send_line | wait(seconds: u16) | put(Holding)
+
+fn put_at_out(holding: Holding) {
+  if holding.contents is some(text) {
+    write_file("out", text)
+  } else {
+    main_host().edit_disk(disk => { _ = disk.files.swap_remove("out") })
+  }
+}
+
+test "however a piped trace arrives, it's read to its end, and --out is judged as it is then" (
+  first: Holding,
+  steps: List<PipeStep>,
+) with scenarios {
+  with_tool(() => {
+    put_at_out(first)
+    process = scenarios.start_command("- -o out --report")
+    process.type_text(sample)
+    var holding = first
+    for step in steps {
+      match step {
+        :send_line => process.type_text("3 1\n")
+        :wait(seconds) => _ = tasks.sleep(10ms + 1s * Int(seconds))
+        :put(next) => {
+          put_at_out(next)
+          holding = next
+        }
+      }
+    }
+
+    expect process.wait_for_exit(1s) is none
+    process.close_input()
+    if holding.is_replaced {
+      expect process.wait_for_exit(1s) == 0
+      expect read_file_bytes("out") is some(file) and file == saved_by("in")
+    } else {
+      expect process.wait_for_exit(1s) == 2 and process.stdout() == ""
+      expect read_file("out") == holding.contents
+    }
+
+    expect main_host().edit_disk(disk => disk.files.keys().sorted()) == ["in", "out"]
+  })
+}
+
+test "a file that's put at --out while a piped trace's picture is unfinished is kept"
+    with scenarios {
+  operation = each(1..=40)
+  with_tool(() => {
+    whole = saved_by("in --scale 30")
+    put_at_out(each(Holding.missing, Holding.picture))
+    (result, was_finished) = sim.pause_at_file_operation(
+      operation,
+      1m,
+      () => run_command("- --scale 30 -o out", input: sample),
+      _ => {
+        has_picture = main_host().edit_disk(disk => disk.files.any((_, file) => file == whole))
+        put_at_out(:notes)
+        has_picture
+      },
+    )
+
+    if operation == 40 { expect was_finished is none }  // So no operation was left out.
+    if was_finished == false {
+      expect result == refusal(2, "--out isn't a PPM, and may be the trace (see --help)")
+      expect read_file("out") == "notes"
+      expect main_host().edit_disk(disk => disk.files.keys().sorted()) == ["in", "out"]
+    }
+  })
+}
+
 // A pipe may filter or unpack its file, so the file needn't be anything like what's read.
 test "a piped trace's picture only replaces a picture or an empty file" (rest: List<u8>)
     with scenarios {
