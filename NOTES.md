@@ -24,6 +24,7 @@ None.
 14. A run is refused for its locks just when, in some set and on a tick that's replayed, a fault
     would find only `min` pages free and every resident page locked.
 15. Ctrl-C, SIGTERM or SIGHUP stops a save promptly, and leaves no part of the picture.
+16. A piped trace's picture replaces only a PPM or an empty file, however slowly the trace arrives.
 
 ## Other rules
 - The watermarks need `min <= low <= high <= size`, and `min < size`. If `low` equals `min`, kswapd
@@ -56,7 +57,9 @@ None.
 - `--report` is refused when `--out` is standard output by any name, as in `-o /dev/stdout` or
   `-o x > x`. A device, such as /dev/null, may take both.
 - A report to the trace's file, as by `--report >> file`, is refused before any picture is saved.
-- A piped trace's picture replaces only a PPM or an empty file, since any other could be the trace.
+- The outputs are only checked once the whole trace has been read, so that refusing one never cuts
+  off a writer such as `tee`. `--out` is checked again just before the picture replaces it. A file
+  that's put there in the instant after that is still replaced.
 - A picture that's too large is refused before any tick is replayed, in one line that gives its size
   as `WIDTH by HEIGHT` and the limit in plain digits, and names `--ticks` and `--scale`. A bad
   option, an `--out` that could be the trace, a mistake in the trace and a trace with no accesses

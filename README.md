@@ -109,7 +109,8 @@ be in any order, and `#` starts a comment. `-` reads the trace from standard inp
       tmp/heatstrip - --size 6 --min 1 --low 2 --high 4 --ticks 40 --scale 16 -o tmp/small.ppm
 
 A pipe doesn't say which file it comes from. So when the trace is piped in, `--out` will only
-replace a PPM or an empty file.
+replace a PPM or an empty file. That's checked when the pipe has closed, and again when the picture
+is ready, so `tee x | heatstrip - -o x` is refused, with the whole trace in x.
 
 Count ticks from 0, and don't use timestamps: every tick is drawn, at 3 bytes a pixel.
 
@@ -170,6 +171,8 @@ Around the simulation, it's also proved that:
 - Each set's strip is the replay that it gives alone, with the options' settings and ticks. The
   picture is laid out at `--scale`, with room for every set and every page (src/main.stet).
 - A run with `--out` only succeeds if drawing and saving did (src/main.stet).
+- Nothing is drawn until `--out` has passed its check, and that's only made once the whole trace has
+  been read (src/main.stet). What the check lets through is only tested.
 - A tick's thin band is red just when a fault stalled, and its top band is unlit while kswapd
   sleeps. An evicted page gets black, and a locked one gets green (src/palette.stet).
 - A run is refused for its size just when it has a picture, and the whole of that would have more

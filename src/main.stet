@@ -218,7 +218,7 @@ fn has_other_data(path: Path) -> Bool {
 }
 
 // Saves or prints what `fill` adds. Ctrl-C cancels a save, which then removes its unfinished file.
-fn save(out: Path?, fill: fn(fn([u8]) fails io.Error) fails io.Error) {
+fn save(out: Path?, source: io.Stat?, fill: fn(fn([u8]) fails io.Error) fails io.Error) {
   claim if succeeds {
     io.save_or_print returned _ or file_changes.save_by_writer returned _
   }
@@ -228,7 +228,7 @@ fn save(out: Path?, fill: fn(fn([u8]) fails io.Error) fails io.Error) {
   if io.stat(path) is some(stat) and stat.kind is not :file { return io.save_or_print(path, fill) }
 
   (_, received) = sockets.until_signal([:int, :term, :hup], 5s, () => {
-    save_file(path, add => fill(piece => {
+    save_file(path, source, add => fill(piece => {
       if not tasks.yield_now() { fail io.error(path, :canceled) }
       add(piece)
     }))
@@ -246,7 +246,7 @@ const bytes_per_sync = 16_000_000
 
 // A standard stream may lead to a file too, and so may a descriptor such as /dev/fd/3, which
 // `save_by_writer` calls invalid. Those are left to `save_or_print`, which writes them in place.
-fn save_file(path: Path, fill: fn(fn([u8]) fails io.Error) fails io.Error) {
+fn save_file(path: Path, source: io.Stat?, fill: fn(fn([u8]) fails io.Error) fails io.Error) {
   if io.stat(path) is some(stat) and is_standard_stream(stat) {
     return io.save_or_print(path, fill)
   }
@@ -260,6 +260,10 @@ fn save_file(path: Path, fill: fn(fn([u8]) fails io.Error) fails io.Error) {
         synced = file.position()
       }
     })
+
+    // Drawing takes a while, so look again at what's about to be replaced.
+    file.sync()
+    check_out(path, source)
   }) catch io.Error { reason: :invalid, .. } {
     io.save_or_print(path, fill)
   }
@@ -288,6 +292,23 @@ type NoAccesses {}
 type NoRoom { set: Int, tick: Tick }
 type NotSaved { error: io.Error }
 type NotPrinted { error: io.Error }
+
+// Reads the trace, unless an output could damage it. Also says which file it's in, if that's known.
+fn read_trace(options: Options, locks: [Lock]) -> (Trace, io.Stat?) {
+  // A pipe is read to its end first. Its writer may be recording it at --out, as tee does, and
+  // would be cut off by an earlier refusal.
+  (reader, source) = open_trace(options.trace.path())
+  input = reader.read_all()
+  if options.out is some(out) {
+    check_out(out.path(), source) catch io.Error(error) { fail NotSaved { error } }
+  }
+
+  if options.report {
+    check_stdout(options.out?.path(), source) catch io.Error(error) { fail NotSaved { error } }
+  }
+
+  (traces.parse(input.utf8_lossy(), locks), source)
+}
 
 fn run(options: Options) {
   // What's drawn is the replay of the trace that was read, with each of the options' sets.
@@ -383,16 +404,7 @@ fn run(options: Options) {
   check_outputs(options)
   sets = sets_from(options)
   locks = locks_from(options)
-  (reader, source) = open_trace(options.trace.path())
-  if options.out is some(out) {
-    check_out(out.path(), source) catch io.Error(error) { fail NotSaved { error } }
-  }
-
-  if options.report {
-    check_stdout(options.out?.path(), source) catch io.Error(error) { fail NotSaved { error } }
-  }
-
-  trace = traces.parse(reader.read_all().utf8_lossy(), locks)
+  (trace, source) = read_trace(options, locks)
   if trace.accesses.is_empty() { fail NoAccesses {} }
   ticks: Int = options.ticks else trace.length()
   if options.out is some(out) {
@@ -400,7 +412,7 @@ fn run(options: Options) {
     layout = Layout.of(ticks, trace.page_count, options.scale, strip_count)
     check_room(trace, sets, ticks)  // A picture's size is reported first.
     replays = strips.replay_each(trace, sets, ticks)
-    save(out.path(), add => picture.draw(replays, layout, add)) catch error {
+    save(out.path(), source, add => picture.draw(replays, layout, add)) catch io.Error(error) {
       // The signal ends the run here, since freeing the strips could take a second.
       if error.reason is :canceled { tasks.quit(3) }
       fail NotSaved { error }
