@@ -403,6 +403,32 @@ test "a piped trace's picture only replaces a picture or an empty file" (rest: L
   })
 }
 
+test "notes that begin with P6 aren't taken for a PPM" with scenarios {
+  with_tool(() => {
+    write_file("notes.txt", "P6 lab notes\n")
+    expect run_command("- --report -o notes.txt", input: "0 1 2 3\n4 4 5\n9 1\n")
+      == refusal(2, "--out isn't a PPM, and may be the trace (see --help)")
+    expect read_file("notes.txt") == "P6 lab notes\n"
+  })
+}
+
+test "a piped trace's picture replaces a plain PPM" with scenarios {
+  with_tool(() => {
+    write_file("old.ppm", "P3\n# one black pixel\n1 1\n255\n0 0 0\n")
+    expect_report(
+      "- --size 6 --min 1 --low 2 --high 4 --report -o old.ppm",
+      "0 1 2 3\n4 4 5\n9 1\n",
+      """
+        set 1: min 1, low 2, high 4
+        burst 4-5: free 1, reclaimed 3, returned 1, stalls 0
+        total: accesses 6, faults 6, refaults 1, stalls 0, bursts 1, reclaimed 3, resident 3
+        """,
+    )
+
+    expect read_file_bytes("old.ppm") == saved_by("t --size 6 --min 1 --low 2 --high 4")
+  })
+}
+
 test "the picture is printed even if standard output can't be looked up" with scenarios {
   with_tool(() => {
     main_host().edit_disk(disk => { disk.denied = ["/dev/stdout"] })
