@@ -10,6 +10,7 @@ import unix { SignalKind }
 import ./model
 
 const sample = "0 1 2 3\n3 1\n"
+const small_picture = "P6\n1 1\n255\nabc"
 
 fn with_tool(scene: fn()) {
   scenarios.run(main, autostart: false, files: [("in", sample)], scene)
@@ -235,12 +236,12 @@ test "a picture that's too large gets its message, and nothing is written" with 
   out = each("new", "earlier", "-", "missing/out")
   with_tool(() => {
     write_file("in", oversize.input)
-    write_file("earlier", "P6\n")
+    write_file("earlier", small_picture)
     changes = main_host().edit_disk(disk => disk.changes_tried)
     expect run_command("{each("in", "-")} {oversize.options} -o {out}", input: oversize.input)
       == too_large(oversize.size)
     expect main_host().edit_disk(disk => disk.changes_tried) == changes
-    expect read_file("earlier") == "P6\n" and read_file("new") is none
+    expect read_file("earlier") == small_picture and read_file("new") is none
   })
 }
 
@@ -309,12 +310,12 @@ test "a trace that tee records at --out isn't replaced by its picture" with scen
   })
 }
 
-table Holding | contents: Text?     | is_replaced: Bool {
-  missing     | none                | true
-  empty       | ""                  | true
-  picture     | "P6\n1 1\n255\nabc" | true
-  trace       | sample              | false
-  notes       | "notes"             | false
+table Holding | contents: Text? | is_replaced: Bool {
+  missing     | none            | true
+  empty       | ""              | true
+  picture     | small_picture   | true
+  trace       | sample          | false
+  notes       | "notes"         | false
 }
 
 type PipeStep = send_line | wait(seconds: u16) | put(Holding)
@@ -390,15 +391,40 @@ test "a file that's put at --out while a piped trace's picture is unfinished is 
 // A pipe may filter or unpack its file, so the file needn't be anything like what's read.
 test "a piped trace's picture only replaces a picture or an empty file" (rest: List<u8>)
     with scenarios {
-  start = each("", "P", "P6", "# ", sample)
+  start = each<Text>("", "P", "P6", "# ", sample, model.any_header())
   earlier = concat([start, rest])
   with_tool(() => {
     write_file("earlier", earlier)
     result = run_command("- -o earlier", input: sample)
-    if earlier.is_empty() or earlier.starts_with("P6") {
+    if earlier.is_empty() or model.is_ppm(earlier) {
       expect result == CommandResult {} and read_file_bytes("earlier") == saved_by("in")
     } else {
       expect read_file_bytes("earlier") == earlier and result.exit_code == 2
+    }
+  })
+}
+
+table Start   | text: Str                 | is_ppm: Bool {
+  shortest    | "P3 1 1 1"                | true
+  comments    | "P6#a\n1#b\r1#c\n#d\n255" | true
+  pixels      | "P6\t1\u{b}1\u{c}255abc"  | true
+  magic       | "P6\n"                    | false
+  no_space    | "P61 1 255"               | false
+  two_numbers | "P6 10 10 "               | false
+  commented   | "P6 1 1 # 255"            | false
+  word        | "P6 1x 1 255"             | false
+  signed      | "P6 1 1 -255"             | false
+  gray        | "P5 1 1 255"              | false
+  indented    | " P6 1 1 255"             | false
+}
+
+test "a PPM is P6 or P3 and three numbers, each after white space or comments" with scenarios {
+  with_tool(() => {
+    for start in Start.all {
+      expect model.is_ppm(start.text) == start.is_ppm
+      write_file("out", start.text)
+      expect run_command("- -o out", input: sample).exit_code == if start.is_ppm { 0 } else { 2 }
+      expect (read_file_bytes("out") == start.text.bytes) != start.is_ppm
     }
   })
 }
@@ -453,7 +479,7 @@ test "an --out that the user may not look at is a picture that can't be saved" w
 }
 
 test "whichever call to the disk fails, the exit code says which file it was" with scenarios {
-  scenarios.run(main, autostart: false, files: [("in", sample), ("out", "P6\n")], () => {
+  scenarios.run(main, autostart: false, files: [("in", sample), ("out", small_picture)], () => {
     trace = each("in", "-")
     var codes = Set<Int>()
     for passing in 0..40 {

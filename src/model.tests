@@ -200,6 +200,46 @@ fn is_right(
   }
 }
 
+// README.md's rule for what's a PPM, applied to the words that are left without the comments.
+pub fn is_ppm(file: [u8]) -> Bool {
+  rest = (file.strip_prefix("P6") else file.strip_prefix("P3")) else return false
+  spaced = rest.replace("\r", "\n").replace("\u{b}", " ").replace("#", " #")
+  bare = spaced.split('\n').map(line => copy line.cut('#').0).join(" ".bytes)
+  [width, height, most, ..] = bare.words().list() else return false
+  bare[0].is_space() and (width + height).all(byte => byte.is_digit()) and most[0].is_digit()
+}
+
+// A PPM's header in any style, which is often cut short or has a part that's wrong or missing.
+pub fn any_header() -> Text {
+  var parts: List<Text> = [sim.one_of<Text>(["P6", "P3"])]
+  for _ in 0..3 {
+    for _ in 0..=Sim.below(2) {
+      parts.push(sim.one_of<Text>([
+        " ",
+        "\n",
+        "\t",
+        "\r\n",
+        "\u{b}",
+        "\u{c}",
+        "#\n",
+        "# 1 2 # é\r",
+        "#{"1 ".repeat(40_000)}\n",
+      ]))
+    }
+
+    parts.push(sim.one_of<Text>(["0", "1", "255", "007", "99999999999999999999999"]))
+  }
+
+  at = Sim.below(parts.size)
+  match Sim.below(4) {
+    0 => parts.truncate(at)
+    1 => parts[at] = sim.one_of<Text>(["", "x", "-1", "1.5", "0x1", "#", " ", "P5", "p6", "\u{0}"])
+    else => {}
+  }
+
+  parts.join("")
+}
+
 // The watermarks are often equal, and high is sometimes the whole zone.
 pub fn any_settings() -> Settings {
   least = Sim.below(3)
