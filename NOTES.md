@@ -60,6 +60,7 @@ None.
 - The outputs are only checked once the whole trace has been read, so that refusing one never cuts
   off a writer such as `tee`. `--out` is checked again just before the picture replaces it. A file
   that's put there in the instant after that is still replaced.
+- In a PPM's header, white space is a space, tab, LF, VT, FF or CR, and a comment ends at LF or CR.
 - A picture that's too large is refused before any tick is replayed, in one line that gives its size
   as `WIDTH by HEIGHT` and the limit in plain digits, and names `--ticks` and `--scale`. A bad
   option, an `--out` that could be the trace, a mistake in the trace and a trace with no accesses

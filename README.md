@@ -110,7 +110,9 @@ be in any order, and `#` starts a comment. `-` reads the trace from standard inp
 
 A pipe doesn't say which file it comes from. So when the trace is piped in, `--out` will only
 replace a PPM or an empty file. That's checked when the pipe has closed, and again when the picture
-is ready, so `tee x | heatstrip - -o x` is refused, with the whole trace in x.
+is ready, so `tee x | heatstrip - -o x` is refused, with the whole trace in x. A file is a PPM
+just when it begins with `P6` or `P3` and then three decimal numbers, with white space or `#`
+comments before each number.
 
 Count ticks from 0, and don't use timestamps: every tick is drawn, at 3 bytes a pixel.
 
@@ -219,6 +221,7 @@ the report's numbers. These are left to tests:
 - That saving or printing never changes the trace. The shell still can: `-o - > my.trace` empties
   that file before heatstrip starts, and `cat x | heatstrip - -o - >> x` adds the picture to the end
   of x. The same goes for `--report`.
+- Which files count as a PPM.
 - The exact number of stalls on a tick, which the picture doesn't show.
 
 Drawing checks at run time that each strip is as wide as the picture, and that each cell has a page

@@ -7,6 +7,7 @@ import io
 import sockets
 import tasks
 import ./picture { Factor, Layout }
+import ./ppm
 import ./reports
 import ./room
 import ./rules
@@ -214,7 +215,7 @@ fn is_standard_stream(file: io.Stat) -> Bool {
 // Whether this is a file that holds something other than a picture.
 fn has_other_data(path: Path) -> Bool {
   stat = io.stat(path) else return false
-  stat.kind is :file and stat.size > 0 and io.open(path).read_exact(0, 2) != "P6".bytes
+  stat.kind is :file and stat.size > 0 and not ppm.is_ppm(io.open(path))
 }
 
 // Saves or prints what `fill` adds. Ctrl-C cancels a save, which then removes its unfinished file.
