@@ -948,6 +948,65 @@ test "locking no page that the trace names changes nothing" (bursts: u8) with sc
   })
 }
 
+test "kernel addresses are pages, and their rows go by their true values" with scenarios {
+  with_tool(() => {
+    expect_report(
+      "t --report -o a.ppm",
+      "0 0xffff888000001000\n1 0X2A 42\n2 18446744073709551615 0xffffffffffffffff\n",
+      """
+        set 1: min 4, low 8, high 20
+        total: accesses 5, faults 3, refaults 0, stalls 0, bursts 0, reclaimed 0, resident 3
+        """,
+    )
+
+    file = read_file_bytes("a.ppm") else panic("nothing was saved")
+    expect file.starts_with("P6\n3 9\n")
+    rows = pixels_of(file).chunks(3 * 3).list()
+    expect rows[6..].map(row => row.chunks(3).list().count(pixel => pixel == [0x2b, 0x2b, 0x2b]))
+      == [1, 0, 2]
+  })
+}
+
+test "a lock may cross 2^63, or take every page" with scenarios {
+  zone = "--size 6 --min 1 --low 2 --high 4 --report"
+  with_tool(() => {
+    expect_report(
+      "t --lock 0x7fffffffffffffff-0X8000000000000000 {zone}",
+      "0 0x7ffffffffffffffe 0x7fffffffffffffff 0x8000000000000000 0x8000000000000001 7\n"
+        + "5 0x7fffffffffffffff 9223372036854775808 0x8000000000000001\n",
+      """
+        set 1: min 1, low 2, high 4
+        burst 0-1: free 1, reclaimed 3, returned 1, stalls 0
+        total: accesses 8, faults 6, refaults 1, stalls 0, bursts 1, reclaimed 3, resident 3
+        """,
+    )
+
+    expect_report(
+      "t --lock 0-0xffffffffffffffff {zone}",
+      "0 1 2 0xffff888000001000\n4 4 5\n9 1\n",
+      """
+        set 1: min 1, low 2, high 4
+        burst 4-9: free 1, reclaimed 0, returned 0, stalls 0, unfinished
+        total: accesses 6, faults 5, refaults 0, stalls 0, bursts 1, reclaimed 0, resident 5
+        """,
+    )
+  })
+}
+
+test "a page number that's too large is refused with the limit" with scenarios {
+  number = each("0x10000000000000000", "0X10000000000000000", "18446744073709551616")
+  with_tool(() => {
+    expect run_command("- --report", input: "0 1\n1 {number}\n")
+      == refusal(1, "line 2: expected a page number up to 0xffffffffffffffff")
+    for value in ["{number}", "0-{number}", "{number}-0"] {
+      result = run_command("in --lock {value} --report")
+      expect result.exit_code == 2 and result.stdout == ""
+      expect result.stderr.replace("\"", "")
+        == "heatstrip: --lock {value} goes past the last page, 0xffffffffffffffff (see --help)\n"
+    }
+  })
+}
+
 const readme: [u8] = embed "../README.md"
 const example: [u8] = embed "../examples/server.trace"
 
