@@ -1007,6 +1007,30 @@ test "a page number that's too large is refused with the limit" with scenarios {
   })
 }
 
+test "renumbering the pages and the locks in order changes no pixel and no number" (bursts: u8)
+    with scenarios {
+  accesses = model.any_accesses(1 + bursts % 12)
+  locks = model.any_locks()
+  sets = model.any_sets()
+  numbers = model.any_numbers(24)
+  renumbered = accesses
+    .map(access => "{access.tick} {model.in_any_notation(numbers[Int(access.page)])}\n")
+    .join("")
+  relocked = locks.map(lock => {
+    first = model.in_any_notation(numbers[Int(lock.first)])
+    " --lock {first}-{model.in_any_notation(numbers[Int(lock.last)])}"
+  })
+
+  text = accesses.map(access => "{access.tick} {access.page}\n").join("")
+  arguments = "- --report {options_for(sets[0])}{vs_options_for(sets[1..])}"
+  with_tool(() => {
+    plain = run_command("{arguments}{lock_options_for(locks)} -o plain", input: text)
+    expect plain.exit_code == 0 or plain.stderr.contains("no page to evict")
+    expect run_command("{arguments}{relocked.join("")} -o renumbered", input: renumbered) == plain
+    expect read_file_bytes("renumbered") == read_file_bytes("plain")
+  })
+}
+
 const readme: [u8] = embed "../README.md"
 const example: [u8] = embed "../examples/server.trace"
 

@@ -1,4 +1,5 @@
 // What the other tests compare the program with, and inputs for them to try.
+import random
 import sim
 import ./aging { Page }
 import ./palette { PageColors, Pixel }
@@ -290,6 +291,33 @@ pub fn any_locks() -> List<Lock> {
   }
 
   locks
+}
+
+// Page numbers in rising order, from anywhere up to the limit, and often at a power of two.
+pub fn any_numbers(count: Int) -> List<u64> {
+  var numbers = Set<u64>(), rng = random.new(Sim.below(1000))
+  while numbers.size < count {
+    edge = u64(1) <<% rng.below(64)
+    near = u64(rng.below(4))
+    numbers.add(match rng.below(5) {
+      0 => near
+      1 => u64.max_value() - near
+      2 => u64(1 << 63) + near - 2
+      3 => edge +% near -% 2
+      else => edge *% u64(rng.below(1 << 62))
+    })
+  }
+
+  numbers.keys().sorted()
+}
+
+pub fn in_any_notation(number: u64) -> Text {
+  sim.one_of([
+    "{number}",
+    number.zero_pad(25),
+    "0x{number.hex(1)}",
+    "0X{number.hex(20).upper_ascii()}",
+  ])
 }
 
 // Calls `check` with every set of watermarks for a zone of up to 6 pages.
