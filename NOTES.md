@@ -25,14 +25,18 @@ None.
     would find only `min` pages free and every resident page locked.
 15. Ctrl-C, SIGTERM or SIGHUP stops a save promptly, and leaves no part of the picture.
 16. A piped trace's picture replaces only a PPM or an empty file, however slowly the trace arrives.
+17. Renumbering the pages and the locks in the same order, anywhere up to the limit, changes no
+    pixel and no number.
 
 ## Other rules
 - The watermarks need `min <= low <= high <= size`, and `min < size`. If `low` equals `min`, kswapd
   never wakes, and faults do all the evicting.
 - A `--vs` is three runs of decimal digits between commas, with no sign or space. Its watermarks
   follow the same rule, and the message for a bad one gives the value as it was typed.
-- A `--lock` is one number, or two with a `-` between them and no space. A number that's too large
-  for a trace is too large here. A bad `--lock` is reported before the trace is read.
+- A `--lock` is one number, or two with a `-` between them and no space. A bad `--lock` is reported
+  before the trace is read.
+- A page above 0xffffffffffffffff is a mistake in the trace, or a bad `--lock`, and its message
+  gives that limit. Leading zeros don't count against it.
 - A tick above 2,147,483,646 is a mistake in the trace, even if `--ticks` would leave it out. A
   `--ticks` or `--scale` above 2,147,483,647 is a bad option. Both hold for a report alone too.
 - A fault that would take free pages below `min` first evicts a page itself (direct reclaim).

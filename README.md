@@ -44,9 +44,9 @@ Their rows turn green, refaults fall from 154 to 144, and the report ends with:
 
     total: accesses 599, faults 264, refaults 144, stalls 33, bursts 7, reclaimed 178, resident 53
 
-`--lock` takes one page, or a range `FIRST-LAST` that includes both ends, in decimal or as `0x2a`.
-It may be repeated, values may overlap, and a page that the trace never names is ignored. The locks
-apply to every set.
+`--lock` takes one page, or a range `FIRST-LAST` that includes both ends, written as in a trace.
+So `--lock 0-0xffffffffffffffff` locks every page. It may be repeated, values may overlap, and a
+page that the trace never names is ignored. The locks apply to every set.
 
 A locked page comes into memory on its first access, by an ordinary fault. After that it counts as
 resident and stays in the youngest generation, and kswapd and stalled faults pass over it.
@@ -102,8 +102,9 @@ to draw.
 
 ## Traces
 
-Each line is a tick, and then the pages that are accessed on it, in decimal or as `0x2a`. Lines may
-be in any order, and `#` starts a comment. `-` reads the trace from standard input:
+Each line is a tick, and then the pages that are accessed on it. Pages run from 0 to
+0xffffffffffffffff, so kernel addresses will do, in decimal or as `0x2a` or `0X2A`. Lines may be in
+any order, and `#` starts a comment. `-` reads the trace from standard input:
 
     printf '0 1 2 3\n4 4 5  # two more\n9 1\n' |
       tmp/heatstrip - --size 6 --min 1 --low 2 --high 4 --ticks 40 --scale 16 -o tmp/small.ppm
@@ -201,6 +202,8 @@ the report's numbers. These are left to tests:
 - That the pages which get locked are just those that `--lock` names. The check of a page's number
   against the ranges is proved (src/traces.stet). Giving it every range, and locking the right page
   by its answer, are only tested.
+- That renumbering the pages and the locks in the same order, anywhere up to 0xffffffffffffffff,
+  changes no pixel and no number.
 - That locks which name no page of the trace change no byte of the picture or the report.
 - That the top band is lit whenever kswapd is awake, in a teal that brightens toward `min`.
 - That each generation is darker than the last, and is never black.

@@ -138,15 +138,19 @@ fn locks_from(options: Options) -> List<Lock> {
 
   var locks = List<Lock>()
   for value in options.lock {
-    lock = traces.parse_lock(value) else fail cli.invalid(
-      "heatstrip",
-      "--lock {value} must be a page, or FIRST-LAST with FIRST <= LAST",
-    )
-
+    lock = traces.parse_lock(value) else fail cli.invalid("heatstrip", lock_message(value))
     locks.push(lock)
   }
 
   locks
+}
+
+fn lock_message(value: Str) -> LogLine {
+  if value.split('-').any(traces.is_too_large) {
+    "--lock {value} goes past the last page, 0xffffffffffffffff"
+  } else {
+    "--lock {value} must be a page, or FIRST-LAST with FIRST <= LAST"
+  }
 }
 
 spec fn all_have_room(trace: Trace, sets: [Settings], ticks: Int) -> Bool {

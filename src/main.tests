@@ -849,7 +849,7 @@ test "a locked page outlasts a billion idle ticks" with scenarios {
 test "a bad --lock is refused with its value, before the trace is read" with scenarios {
   with_tool(() => {
     write_file("t", "0 1 2 3\n4 4 5\n9 1\n")
-    for value in ["3-1", "1,2", "-1", "1-", "1-2-3", "0x", "0x10-15", "9223372036854775808"] {
+    for value in ["3-1", "1,2", "-1", "1-", "1-2-3", "0x", "0x10-15", "0X"] {
       for trace in ["t", "missing"] {
         result = run_command("{trace} --lock 1 --lock {value} --report")
         expect result.exit_code == 2 and result.stdout == ""
@@ -937,7 +937,7 @@ test "locking no page that the trace names changes nothing" (bursts: u8) with sc
   text = model.any_accesses(1 + bursts % 12)
     .map(access => "{access.tick} {access.page * 3 + 1}\n")
     .join("")
-  locks = List.filled_by(16, at => Lock { first: at * 3 + 2, last: at * 3 + 3 })
+  locks = List.filled_by(16, at => Lock { first: u64(at * 3 + 2), last: u64(at * 3 + 3) })
   arguments = "- --report {options_for(model.any_settings())}"
   with_tool(() => {
     plain = run_command("{arguments} -o plain", input: text)
@@ -1068,7 +1068,7 @@ test "--help gives README.md's defaults" with scenarios {
 
 test "with no options, the example is drawn by README.md's defaults" with scenarios {
   text = example.utf8_lossy()
-  accesses = traces.parse(text).accesses
+  accesses = model.as_written(traces.parse(text))
   with_tool(() => {
     file = saved_by("-", text)
     model.expect_picture(file, accesses, documented_settings(), 400, documented("--scale"))
@@ -1111,7 +1111,14 @@ test "README.md's locks give what it says on the example" with scenarios {
     // The example's first 12 rows are its pages 0 to 11.
     file = read_file_bytes("out") else panic("nothing was saved")
     locks = [Lock { first: 0, last: 11 }]
-    model.expect_picture(file, traces.parse(text).accesses, documented_settings(), 400, 1, locks)
+    model.expect_picture(
+      file,
+      model.as_written(traces.parse(text)),
+      documented_settings(),
+      400,
+      1,
+      locks,
+    )
     too_many = run_command("- --lock 0-47 --report", input: text).stdout
     expect too_many.contains("burst 76-399: ") and too_many.contains(", unfinished\n")
   })

@@ -4,34 +4,36 @@ import sim
 import ./aging { Page }
 import ./palette { PageColors, Pixel }
 import ./reports { Burst, Report }
-import ./traces { Access, Lock }
+import ./traces { Lock, PageNumber, Trace, WrittenAccess }
 import ./zones { Column, Settings }
 
 // A slow, obvious zone that's written from the rules, and shares no code with the real one.
 type Model {
   settings: Settings,
   locks: List<Lock>,
-  resident: List<(Int, Int)> = [],  // Pages and their generations, in order of last use.
-  seen: Set<Int> = Set(),
+  resident: List<(PageNumber, Int)> = [],  // Pages and their generations, in order of last use.
+  seen: Set<PageNumber> = Set(),
   is_awake: Bool = false,
   events: List<(Int, Event)> = [],  // All that has happened, in order, with its tick.
 }
 
 type Event =
-  | accessed(Int)
+  | accessed(PageNumber)
   | faulted
   | refaulted
   | stalled
   | stuck
   | woke(Int)
-  | reclaimed(Int)
+  | reclaimed(PageNumber)
   | slept
 
 fn Model.free(self) -> Int { @settings.size - @resident.size }
 
-fn is_in(locks: [Lock], page: Int) -> Bool { locks.any(lock => lock.first <= page <= lock.last) }
+fn is_in(locks: [Lock], page: PageNumber) -> Bool {
+  locks.any(lock => lock.first <= page <= lock.last)
+}
 
-fn Model.evict(edit self) -> Int? {
+fn Model.evict(edit self) -> PageNumber? {
   others = @resident.filter(entry => not is_in(@locks, entry.0))
   oldest = try others.map(entry => entry.1).max()
   at = @resident.find_where(entry => entry.1 == oldest and others.has(entry))
@@ -39,7 +41,7 @@ fn Model.evict(edit self) -> Int? {
   @resident.remove(at).0
 }
 
-fn Model.step(edit self, tick: Int, accesses: [Access], rows: [Int]) -> Column {
+fn Model.step(edit self, tick: Int, accesses: [WrittenAccess], rows: [PageNumber]) -> Column {
   if tick % @settings.age_every == 0 {
     for edit entry in @resident {
       if not is_in(@locks, entry.0) { entry.1 = min(entry.1 + 1, @settings.generations - 1) }
@@ -97,9 +99,14 @@ fn Model.step(edit self, tick: Int, accesses: [Access], rows: [Int]) -> Column {
   Column { pages, free: @free(), kswapd_ran, reclaimed, stalls }
 }
 
+// A trace's accesses, with its rows for page numbers.
+pub fn as_written(trace: Trace) -> List<WrittenAccess> {
+  trace.accesses.map(access => WrittenAccess { tick: access.tick, page: u64(access.page) })
+}
+
 // Takes the accesses as they were written, in any order and with the pages' own numbers.
 pub fn columns(
-  accesses: [Access],
+  accesses: [WrittenAccess],
   settings: Settings,
   ticks: Int,
   locks: [Lock] = [],
@@ -111,14 +118,19 @@ pub fn columns(
 }
 
 // The first tick on which a stalled fault finds nothing to evict.
-pub fn stuck_on(accesses: [Access], settings: Settings, ticks: Int, locks: [Lock]) -> Int? {
+pub fn stuck_on(accesses: [WrittenAccess], settings: Settings, ticks: Int, locks: [Lock]) -> Int? {
   var model = Model { settings, locks }
   for tick in 0..ticks { _ = model.step(tick, accesses, []) }
   model.events.first_where(entry => entry.1 is :stuck)?.0
 }
 
 // Steps through every tick, with its aging, and then reads the numbers off the events.
-pub fn report(accesses: [Access], settings: Settings, ticks: Int, locks: [Lock] = []) -> Report {
+pub fn report(
+  accesses: [WrittenAccess],
+  settings: Settings,
+  ticks: Int,
+  locks: [Lock] = [],
+) -> Report {
   var model = Model { settings, locks }, bursts = List<Burst>()
   for tick in 0..ticks { _ = model.step(tick, accesses, []) }
   events = model.events
@@ -153,7 +165,7 @@ pub fn report(accesses: [Access], settings: Settings, ticks: Int, locks: [Lock] 
 // generations' shades come from the palette, which has tests of its own.
 pub fn expect_picture(
   file: [u8],
-  accesses: [Access],
+  accesses: [WrittenAccess],
   settings: Settings,
   ticks: Int,
   scale: Int,
@@ -272,11 +284,13 @@ pub fn any_sets() -> List<Settings> {
 }
 
 // Bursts of accesses, with short and long gaps between them.
-pub fn any_accesses(bursts: Int) -> List<Access> {
-  var accesses = List<Access>(), tick = 0
+pub fn any_accesses(bursts: Int) -> List<WrittenAccess> {
+  var accesses = List<WrittenAccess>(), tick = 0
   for _ in 0..bursts {
     tick += sim.one_of([0, 1, 1, 2, 5, 31])
-    for _ in 0..=Sim.below(5) { accesses.push(Access { tick, page: Sim.below(16) }) }
+    for _ in 0..=Sim.below(5) {
+      accesses.push(WrittenAccess { tick, page: u64(Sim.below(16)) })
+    }
   }
 
   accesses
@@ -286,8 +300,8 @@ pub fn any_accesses(bursts: Int) -> List<Access> {
 pub fn any_locks() -> List<Lock> {
   var locks = List<Lock>()
   for _ in 0..=Sim.below(3) {
-    first = Sim.below(18)
-    locks.push(Lock { first, last: first + sim.one_of([0, 0, 1, 2, 6]) })
+    first = u64(Sim.below(18))
+    locks.push(Lock { first, last: first + sim.one_of<u64>([0, 0, 1, 2, 6]) })
   }
 
   locks

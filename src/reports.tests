@@ -1,13 +1,13 @@
 import random
 import sim
 import ./model { any_accesses, any_settings }
-import ./traces { Access, Lock }
+import ./traces { Lock, WrittenAccess }
 
 const small = Settings { size: 6, min: 1, low: 2, high: 4, batch: 2, age_every: 8, generations: 8 }
 
 // If the locks leave no room on some tick, this compares the ticks before it.
 fn expect_same_as_model(
-  accesses: [Access],
+  accesses: [WrittenAccess],
   settings: Settings,
   most_ticks: TickCount,
   locks: [Lock] = [],
@@ -31,16 +31,20 @@ test "a report matches the model for every small set of watermarks, wherever it 
   trace = traces.parse("0 0 1 2\n1 3 0\n2 4 5 6 7 4\n3 1\n10 2 3\n11 0 7 6\n14 5")
   locks = each<List<Lock>>([], [Lock { first: 0, last: 0 }], [Lock { first: 1, last: 3 }])
   model.for_small_settings(settings => {
-    for ticks in 1..=22 { expect_same_as_model(trace.accesses, settings, ticks, locks) }
+    for ticks in 1..=22 {
+      expect_same_as_model(model.as_written(trace), settings, ticks, locks)
+    }
   })
 }
 
 test "a report on a large zone matches the model" {
   settings = Settings { ..small, size: 600, min: 20, low: 90, high: 300, batch: each(7, 130) }
-  var accesses = List<Access>(), rng = random.new(1)
+  var accesses = List<WrittenAccess>(), rng = random.new(1)
   for tick in List.filled_by(60, at => if at < 30 { at } else { at + 100 }) {
     count = if tick % 10 == 9 { 400 } else { 20 }
-    for _ in 0..count { accesses.push(Access { tick, page: rng.below(900) << 40 }) }
+    for _ in 0..count {
+      accesses.push(WrittenAccess { tick, page: u64(rng.below(900) << 40) })
+    }
   }
 
   rng.shuffle(edit accesses)

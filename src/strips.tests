@@ -1,11 +1,11 @@
 import random
 import sim
-import ./traces { Access, Lock }
+import ./traces { Lock, WrittenAccess }
 import ./model { any_accesses, any_settings }
 
 // If the locks leave no room on some tick, this compares the ticks before it.
 fn expect_same_as_model(
-  accesses: [Access],
+  accesses: [WrittenAccess],
   settings: Settings,
   most_ticks: TickCount,
   locks: [Lock] = [],
@@ -31,7 +31,9 @@ test "a replay with locked pages matches the model" (bursts: u8) {
 test "a replay matches the model for every small set of watermarks" {
   trace = traces.parse("0 0 1 2\n1 3 0\n2 4 5 6 7\n3 1\n20 2 3\n21 0 7 6\n24 5")
   locks = each<List<Lock>>([], [Lock { first: 0, last: 0 }], [Lock { first: 1, last: 3 }])
-  model.for_small_settings(settings => expect_same_as_model(trace.accesses, settings, 40, locks))
+  model.for_small_settings(
+    settings => expect_same_as_model(model.as_written(trace), settings, 40, locks)
+  )
 }
 
 // Generated zones are small. This one has hundreds of pages, large batches and every generation.
@@ -47,10 +49,12 @@ test "a replay of a large zone matches the model" {
   }
 
   // Each burst overfills the zone. In the pause between them, kswapd sleeps and the pages grow old.
-  var accesses = List<Access>(), rng = random.new(1)
+  var accesses = List<WrittenAccess>(), rng = random.new(1)
   for tick in List.filled_by(60, at => if at < 30 { at } else { at + 100 }) {
     count = if tick % 10 == 9 { 400 } else { 20 }
-    for _ in 0..count { accesses.push(Access { tick, page: rng.below(900) << 40 }) }
+    for _ in 0..count {
+      accesses.push(WrittenAccess { tick, page: u64(rng.below(900) << 40) })
+    }
   }
 
   rng.shuffle(edit accesses)

@@ -5,13 +5,18 @@ pub const max_ticks = 2_147_483_647
 
 pub type Tick = Int where 0 <= it < max_ticks
 
+// A page's number in a trace's text, which may be a kernel address.
+pub type PageNumber = u64
+
+pub data WrittenAccess { tick: Tick, page: PageNumber }
+
 // In a Trace, the pages are renumbered 0, 1, 2 and so on, so a page is also its row in the picture.
 pub data Access { tick: Tick, page: Int }
 
 // The pages to lock, from `first` to `last`, by the numbers that they have in the trace's text.
-pub data Lock { first: Int, last: Int }
+pub data Lock { first: PageNumber, last: PageNumber }
 
-spec fn is_in(locks: [Lock], number: Int) -> Bool {
+spec fn is_in(locks: [Lock], number: PageNumber) -> Bool {
   any lock in locks { lock.first <= number <= lock.last }
 }
 
@@ -27,23 +32,23 @@ pub type Trace {
   }
 
 // The accesses may come in any order. Those of one tick keep theirs.
-pub fn Trace.new(take accesses: List<Access>, locks: [Lock] = []) -> Trace {
+pub fn Trace.new(take written: List<WrittenAccess>, locks: [Lock] = []) -> Trace {
   // Locks on pages that aren't accessed lock nothing.
-  claim result.is_locked.has(true) == any access in old accesses { is_in(locks, access.page) }
+  claim result.is_locked.has(true) == any access in old written { is_in(locks, access.page) }
 
-  accesses.sort_by_int(access => access.tick)
-  var numbers = accesses.map(access => access.page)
+  written.sort_by_int(access => access.tick)
+  var numbers = written.map(access => access.page)
   numbers.sort()
   numbers.dedup()
-  for edit access in accesses {
-    access.page = numbers.partition_point(number => number < access.page)
-  }
+  accesses = written.map(access => {
+    Access { tick: access.tick, page: numbers.partition_point(number => number < access.page) }
+  })
 
   Trace { accesses, page_count: numbers.size, is_locked: mark_locked(numbers, locks) }
 }
 
 // Whether each of these pages is in any lock. No page is marked twice, however the locks overlap.
-fn mark_locked(numbers: [Int], locks: [Lock]) -> List<Bool> {
+fn mark_locked(numbers: [PageNumber], locks: [Lock]) -> List<Bool> {
   proved require numbers.is_sorted()
   claim result.size == numbers.size
   claim every at, number in numbers { result[at] == is_in(locks, number) }
@@ -151,6 +156,7 @@ pub table Problem | message: LogLine {
   bad_tick        | "expected a tick from 0 to 2147483646"
   no_pages        | "expected at least one page after the tick"
   bad_page        | "expected a page number, such as 42 or 0x2a"
+  page_too_large  | "expected a page number up to 0xffffffffffffffff"
 }
 
 pub data InvalidLine { line_number: Int, problem: Problem }
@@ -159,7 +165,7 @@ pub data InvalidLine { line_number: Int, problem: Problem }
 pub fn parse(text: Str, locks: [Lock] = []) -> Trace {
   // `lines` doesn't end a line at a CR by itself, and `words` would take that for a space.
   with_lf = text.replace("\r\n", "\n").replace("\r", "\n")
-  var accesses = List<Access>()
+  var accesses = List<WrittenAccess>()
   for index, line in with_lf.lines() {
     parse_line(line, edit accesses) catch problem {
       fail InvalidLine { line_number: index + 1, problem }
@@ -169,23 +175,40 @@ pub fn parse(text: Str, locks: [Lock] = []) -> Trace {
   Trace.new(accesses, locks)
 }
 
-fn parse_line(line: Str, edit accesses: List<Access>) {
+fn parse_line(line: Str, edit accesses: List<WrittenAccess>) {
   (content, _) = line.cut('#')
   words = content.words().list()
   first = words.first() else return
   tick = parse_tick(first) else fail Problem.bad_tick
   if words.size == 1 { fail Problem.no_pages }
   for word in words[1..] {
-    page = parse_page(word) else fail Problem.bad_page
-    accesses.push(Access { tick, page })
+    page = parse_page(word)
+      else fail if is_too_large(word) { Problem.page_too_large } else { Problem.bad_page }
+    accesses.push(WrittenAccess { tick, page })
   }
 }
 
 fn parse_tick(word: Str) -> Tick? { Tick.of(try word.parse_digits(10)) }
 
-fn parse_page(word: Str) -> Int? {
-  if word.strip_prefix("0x") is some(digits) { return digits.parse_digits(16) }
-  word.parse_digits(10)
+type Radix = Int where it == 10 or it == 16
+
+// A page number's digits, without any 0x or 0X.
+fn digits_of(word: Str) -> (Str, Radix) {
+  if (word.strip_prefix("0x") else word.strip_prefix("0X")) is some(digits) { return (digits, 16) }
+  (word, 10)
+}
+
+fn parse_page(word: Str) -> PageNumber? {
+  (digits, radix) = digits_of(word)
+  digits.parse_digits_u64(radix)
+}
+
+// Whether this is written as a page number, but is above the last.
+pub fn is_too_large(word: Str) -> Bool {
+  (digits, radix) = digits_of(word)
+  not digits.is_empty()
+    and digits.bytes.all(byte => byte.to_digit(radix) is not none)
+    and parse_page(word) is none
 }
 
 // Reads one page, or a range such as 0-0x2a, which mustn't run backward.

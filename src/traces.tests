@@ -35,9 +35,13 @@ test "a mistake is reported with its line" {
   }
 
   expect parse("4 # 1") fails InvalidLine { line_number: 1, problem: :no_pages }
-  expect parse("4 1 {each("x", "-1", "0x", "1,2", "9223372036854775808")}") fails InvalidLine {
+  expect parse(
+    "4 1 {each("x", "-1", "0x", "0X", "0x0x1", "1,2", "99999999999999999999x")}"
+  ) fails InvalidLine { line_number: 1, problem: :bad_page }
+
+  expect parse("4 1 {each("18446744073709551616", "0x10000000000000000")}") fails InvalidLine {
     line_number: 1,
-    problem: :bad_page,
+    problem: :page_too_large,
   }
 }
 
@@ -57,7 +61,7 @@ fn in_any_style(written: [(Few, Few)]) -> Text {
   var text = sim.one_of<Text>(["", "\u{feff}"])
   for (tick, page) in written {
     text.add(sim.one_of(["{tick} ", "  {tick}\t", "00{tick} \t "]))
-    text.add(sim.one_of(["{page}", "0x{page}", "0x00{page} "]))
+    text.add(sim.one_of(["{page}", "0x{page}", "0X{page}", "0x00{page} "]))
     text.add(sim.one_of<Text>(["", "#", "# 4 4", " # é # 0x"]))
     text.add(sim.one_of<Text>(["\n", "\r\n", "\r"]))
   }
@@ -66,7 +70,7 @@ fn in_any_style(written: [(Few, Few)]) -> Text {
 }
 
 test "a trace reads the same in any style" (written: List<(Few, Few)>) {
-  expected = Trace.new(written.map(((tick, page)) => Access { tick, page }))
+  expected = Trace.new(written.map(((tick, page)) => WrittenAccess { tick, page: u64(page) }))
   expect parse(in_any_style(written)).accesses == expected.accesses
 }
 
@@ -83,20 +87,20 @@ test "any text is read or refused" (text: Text) {
 }
 
 test "a lock is one page or a range, with its numbers written as in a trace" {
-  expect parse_lock(each("42", "0x2a", "042-0x2A")) == Lock { first: 42, last: 42 }
-  expect parse_lock("0-0x7fffffffffffffff") == Lock { first: 0, last: Int.max_value() }
+  expect parse_lock(each("42", "0x2a", "042-0X2A")) == Lock { first: 42, last: 42 }
+  expect parse_lock("0-0xffffffffffffffff") == Lock { first: 0, last: u64.max_value() }
   expect parse_lock(each("", "-", "-1", "1-", "1--2", "1-2-3", "3-1", "0x10-15")) is none
-  expect parse_lock(each("1,2", "+1", " 1", "1 - 2", "0x", "0X1", "0-9223372036854775808")) is none
+  expect parse_lock(each("1,2", "+1", " 1", "1 - 2", "0x", "0X", "0-18446744073709551616")) is none
 }
 
 test "locks go by the numbers in the text, and ignore pages that it never names" {
-  locks = [Lock { first: 900, last: Int.max_value() }, Lock { first: 0, last: 7 }]
+  locks = [Lock { first: 900, last: u64.max_value() }, Lock { first: 0, last: 7 }]
   expect parse("0 900 7 8 899", locks).is_locked == [true, false, false, true]
 }
 
 test "a page is locked just when some lock has it, in any order" (ends: List<(u8, Few)>) {
-  numbers = List.filled_by(40, at => at * 3)
-  locks = ends.map(((first, more)) => Lock { first, last: Int(first) + more * more })
-  expect Trace.new(numbers.map(page => Access { tick: 0, page }), locks).is_locked
+  numbers = List.filled_by(40, at => u64(at * 3))
+  locks = ends.map(((first, more)) => Lock { first, last: u64(first) + u64(more * more) })
+  expect Trace.new(numbers.map(page => WrittenAccess { tick: 0, page }), locks).is_locked
     == numbers.map(page => locks.any(lock => lock.first <= page <= lock.last))
 }
