@@ -256,8 +256,10 @@ fn save_file(path: Path, source: io.Stat?, fill: fn(fn([u8]) fails io.Error) fai
     return io.save_or_print(path, fill)
   }
 
+  var has_begun = false
   file_changes.save_by_writer(path, file => {
-    var synced = 0
+    has_begun = true
+    var synced: Size = 0
     fill(piece => {
       file.add(piece)
       if file.position() - synced >= bytes_per_sync {
@@ -269,7 +271,8 @@ fn save_file(path: Path, source: io.Stat?, fill: fn(fn([u8]) fails io.Error) fai
     // Drawing takes a while, so look again at what's about to be replaced.
     file.sync()
     check_out(path, source)
-  }) catch io.Error { reason: :invalid, .. } {
+  }) catch io.Error(error) {
+    if has_begun or error.reason is not :invalid { fail error }
     io.save_or_print(path, fill)
   }
 }
