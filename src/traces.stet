@@ -40,6 +40,7 @@ pub fn Trace.new(take written: List<WrittenAccess>, locks: [Lock] = []) -> Trace
   var numbers = written.map(access => access.page)
   numbers.sort()
   numbers.dedup()
+  numbers.shrink_to_fit()  // Or this would still take room for every access, beside the two lists.
   accesses = written.map(access => {
     Access { tick: access.tick, page: numbers.partition_point(number => number < access.page) }
   })
