@@ -122,6 +122,25 @@ strip, the bands and the white rows, after `--scale`. A larger one is refused at
 is saved or printed. A trace with a far-off tick is still drawn if `--ticks` makes the picture small
 enough.
 
+## Memory
+
+A picture within the pixel limit can take 4 GB of memory, with no warning. Every set's strip is
+kept until the picture is saved, so memory grows with the ticks times the sets. An idle tick takes
+up to 16 bytes. One with an access, an eviction or a page that ages takes about 90, plus 2 for each
+page that the trace names. `--scale` adds next to nothing. So the worst is a long, thin picture that
+keeps changing. These were measured on 64-bit Linux, each at about 250,000,000 pixels:
+
+| Trace | Picture | Report alone |
+|-|-|-|
+| One page, accessed once in 35.7 million ticks | 0.6 GB | 0.01 GB |
+| 15,620 pages, one on each of 15,620 ticks | 0.5 GB | 0.01 GB |
+| One page on every 64th of 35.7 million ticks, with `--age-every 1 --generations 64` | 3.3 GB | 0.04 GB |
+| One page on every one of 35.7 million ticks | 4.0 GB | 1.9 GB |
+
+A report alone, which is `--report` without `-o`, makes no strip and avoids that cost. With or
+without a picture, reading the trace takes 35 to 55 bytes an access. That has no limit, so a trace
+that's larger than the last one here can take more still.
+
 ## The zone
 
 On each tick, resident pages age if a pass is due, then the accesses are made, and then kswapd
@@ -220,7 +239,7 @@ the report's numbers. These are left to tests:
 - The exit codes, and that the picture goes to `--out`, whole or not at all, even after Ctrl-C.
 - That Ctrl-C, SIGTERM or SIGHUP stops a save without drawing the rest of the picture, or printing
   the report. The tests limit the work, the writing and the syncing that's left after the signal.
-  The time itself was measured by hand, at up to 0.21 s for the largest pictures of six shapes.
+  The time itself was measured by hand, at under 0.25 s for the largest pictures of seven shapes.
 - That saving or printing never changes the trace. The shell still can: `-o - > my.trace` empties
   that file before heatstrip starts, and `cat x | heatstrip - -o - >> x` adds the picture to the end
   of x. The same goes for `--report`.
