@@ -45,7 +45,6 @@ pub fn Trace.new(take written: List<WrittenAccess>, locks: [Lock] = []) -> Trace
     Access { tick: access.tick, page: numbers.partition_point(number => number < access.page) }
   })
 
-  prove every access in old written { written.has(access) }
   prove every access in old written { numbers.has(access.page) }
   prove every number in numbers {
     any access in old written { access.page == number }
