@@ -63,7 +63,9 @@ None.
 - A report to the trace's file, as by `--report >> file`, is refused before any picture is saved.
 - The outputs are only checked once the whole trace has been read, so that refusing one never cuts
   off a writer such as `tee`. `--out` is checked again just before the picture replaces it. A file
-  that's put there in the instant after that is still replaced.
+  that's put there in the instant after that is still replaced. An `--out` that's also standard
+  output or standard error, as in `-o x > x`, gets only the first check, and a signal may have to
+  wait for all of it to be synced.
 - In a PPM's header, white space is a space, tab, LF, VT, FF or CR, and a comment ends at LF or CR.
 - A picture that's too large is refused before any tick is replayed, in one line that gives its size
   as `WIDTH by HEIGHT` and the limit in plain digits, and names `--ticks` and `--scale`. A bad
