@@ -29,59 +29,45 @@ None.
     pixel and no number.
 
 ## Other rules
-- The watermarks need `min <= low <= high <= size`, and `min < size`. If `low` equals `min`, kswapd
-  never wakes, and faults do all the evicting.
-- A `--vs` is three runs of decimal digits between commas, with no sign or space. Its watermarks
-  follow the same rule, and the message for a bad one gives the value as it was typed.
-- A `--lock` is one number, or two with a `-` between them and no space. A bad `--lock` is reported
-  before the trace is read.
-- A page above 0xffffffffffffffff is a mistake in the trace, or a bad `--lock`, and its message
-  gives that limit. Leading zeros don't count against it.
-- A tick above 2,147,483,646 is a mistake in the trace, even if `--ticks` would leave it out. A
-  `--ticks` or `--scale` above 2,147,483,647 is a bad option. Both hold for a report alone too.
-- A fault that would take free pages below `min` first evicts a page itself (direct reclaim).
-- The zone starts empty. Aging passes fall on the multiples of `--age-every`.
-- kswapd looks at free pages once a tick, after the accesses. It starts evicting on the tick that it
-  wakes, and the band covers that tick and the one on which it reaches `high`.
-- kswapd wakes below `low` even if every resident page is locked, and stays awake while locks keep
-  it from `high`. While it has nothing to evict, its band is lit and its burst goes on, and such
-  ticks count as idle.
-- One set with no room for its locks refuses the whole run. That gets exit code 2, and one line that
-  names the first such set and the fault's tick. Every other mistake, and a picture that's too
-  large, is reported first.
-- A column shows the end of its tick. So a page that's accessed and evicted in one tick is black.
-- A line of a trace ends at LF, CR LF or CR.
-- Accesses on the same tick are made in the order that they're written.
-- A cell is one pixel by default, and `--scale` enlarges every cell.
-- A page is dark gray before its first access, so black always means evicted.
-- The bands take the top 6 rows of cells in each set's strip: 4 for kswapd and 2 for stalls.
-- A page keeps its row even if `--ticks` ends the picture before its first access.
-- A trace with no accesses is refused, and so is an `--out` that names the trace's file, even by a
-  link, as `-o - >> file`, or when the trace is given as `- < file`.
-- `--report` is refused when `--out` is standard output by any name, as in `-o /dev/stdout` or
-  `-o x > x`. A device, such as /dev/null, may take both.
-- A report to the trace's file, as by `--report >> file`, is refused before any picture is saved.
-- The outputs are only checked once the whole trace has been read, so that refusing one never cuts
-  off a writer such as `tee`. `--out` is checked again just before the picture replaces it. A file
-  that's put there in the instant after that is still replaced. An `--out` that's also standard
-  output or standard error, as in `-o x > x`, gets only the first check, and a signal may have to
-  wait for all of it to be synced.
-- In a PPM's header, white space is a space, tab, LF, VT, FF or CR, and a comment ends at LF or CR.
-- A picture that's too large is refused before any tick is replayed, in one line that gives its size
-  as `WIDTH by HEIGHT` and the limit in plain digits, and names `--ticks` and `--scale`. A bad
-  option, an `--out` that could be the trace, a mistake in the trace and a trace with no accesses
-  are reported first.
-- On an idle machine, Ctrl-C, SIGTERM or SIGHUP stops a save within half a second, whatever the
-  picture's shape. What has already gone to a pipe, a device, a stream or a descriptor stays there.
-- A file is saved whole or not at all. But a hidden `.saving~` file may stay, until the next save to
-  that name, after:
-  - Ctrl-\ (SIGQUIT), SIGKILL, or any other signal that ends the run, apart from those three.
+- **The zone** starts empty, and aging passes fall on the multiples of `--age-every`.
+- **kswapd** looks at free pages once a tick, and starts evicting on the tick that it wakes. It
+  wakes below `low` even if every resident page is locked. While it has nothing to evict, its band
+  is lit and its burst goes on, and such ticks count as idle.
+- **A column** shows the end of its tick, so a page that's accessed and evicted in one tick is
+  black. Its top 4 cells are kswapd's band, and the next 2 are for stalls. A page keeps its row even
+  if `--ticks` ends the picture before its first access.
+- **A trace's lines** end at LF, CR LF or CR, and accesses on the same tick are made in the order
+  that they're written. Leading zeros don't count against a number's limit.
+- **A `--vs` or a `--lock`** has no sign or space, and a `--vs` is in decimal. The message for a bad
+  one gives the value as it was typed.
+- **Only the first mistake is reported,** in this order:
+  1. A bad option. For a `--lock` above the last page, the message gives that limit.
+  2. A trace that can't be read.
+  3. An output that clashes with the trace or with the other output.
+  4. A mistake in the trace, or a trace with no accesses. For a page that's too large, the message
+     gives the limit.
+  5. A picture that's too large. Its one line gives the size as `WIDTH by HEIGHT` and the limit in
+     plain digits, and names `--ticks` and `--scale`.
+  6. Locks that leave any set no room. Its one line names the first such set and the fault's tick.
+- **Outputs clash by any name,** and the run is then refused. Neither may be the trace's file, even
+  by a link, as `-o - >> file` or `--report >> file`, or when the trace is given as `- < file`. With
+  `--report`, `--out` can't be standard output as `-o /dev/stdout` or `-o x > x`, but a device such
+  as /dev/null may take both.
+- **The outputs are checked** only once the whole trace has been read, so that a refusal never cuts
+  off a writer such as `tee`. `--out` is checked again just before the picture replaces it, with two
+  exceptions that the owner has accepted:
+  - A file that's put there in the instant after the second check is still replaced.
+  - An `--out` that's also standard output or standard error, as in `-o x > x`, gets only the first
+    check, and a signal may have to wait for all of it to be synced.
+- **In a PPM's header,** white space is a space, tab, LF, VT, FF or CR, and a comment ends at LF or
+  CR.
+- **Ctrl-C, SIGTERM or SIGHUP** stops a save within half a second on an idle machine, whatever the
+  picture's shape, and no report follows. What has already gone to a pipe, a device, a stream or a
+  descriptor stays there. A hidden `.saving~` file may stay, until the next save to that name, only
+  after:
+  - Any other signal that ends the run, such as Ctrl-\ (SIGQUIT) or SIGKILL.
   - A power cut, memory running out, or a disk that fails to remove the file.
   - A run that's held up, as by a stuck disk or a very busy machine, so that it hasn't removed the
-    file 5 s after one of those three, or at a further Ctrl-C that comes 200 ms or more after it.
-- With `-o` and `--report`, the report is printed only after the picture is saved, and not at all if
-  a signal came during the save.
-- A report that can't be printed gets exit code 3, even if its reader just closed the pipe. A
-  picture that was saved before it stays.
-- A report alone spends no time on idle ticks, and its memory grows only with the accesses and the
-  sets.
+    file 5 s after the signal, or at a further Ctrl-C that comes 200 ms or more after it.
+- **A report whose reader closed the pipe** counts as one that can't be printed. A picture that was
+  saved before a lost report stays.

@@ -122,6 +122,9 @@ strip, the bands and the white rows, after `--scale`. A larger one is refused at
 is saved or printed. A trace with a far-off tick is still drawn if `--ticks` makes the picture small
 enough.
 
+A tick above 2,147,483,646 is a mistake in the trace, even if `--ticks` would leave it out. `--ticks`
+and `--scale` go up to 2,147,483,647. These limits hold for a report alone too.
+
 ## Memory
 
 A picture within the pixel limit can take 4 GB of memory, with no warning. Every set's strip is
@@ -137,9 +140,9 @@ keeps changing. These were measured on 64-bit Linux, each at about 250,000,000 p
 | One page on every 64th of 35.7 million ticks, with `--age-every 1 --generations 64` | 3.3 GB | 0.04 GB |
 | One page on every one of 35.7 million ticks | 4.0 GB | 1.9 GB |
 
-A report alone, which is `--report` without `-o`, makes no strip and avoids that cost. With or
-without a picture, reading the trace takes 35 to 55 bytes an access. That has no limit, so a trace
-that's larger than the last one here can take more still.
+A report alone, which is `--report` without `-o`, makes no strip, so its memory grows only with the
+accesses and the sets. With or without a picture, reading the trace takes 35 to 55 bytes an access.
+That has no limit, so a trace that's larger than the last one here can take more still.
 
 ## The zone
 
@@ -162,6 +165,9 @@ been idle longest.
 | `--scale` | 1 | Pixels to a tick and to a page. |
 | `-o`, `--out` | | Where to save the picture, or `-` for standard output. It's needed unless there's a `--report`. |
 | `--report` | | Print each set's bursts and totals. |
+
+Every set of watermarks needs `min <= low <= high <= size`, and `min < size`. If `low` equals `min`,
+kswapd never wakes, and faults do all the evicting.
 
 The exit code is 1 for a mistake in the trace, 2 for a bad option, a trace that can't be read, a
 picture that's too large or locks that leave no room, and 3 if the picture can't be saved or the
