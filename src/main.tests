@@ -284,7 +284,8 @@ test "a bad trace is refused" with scenarios {
 
 test "the picture never replaces the trace" with scenarios {
   with_tool(() => {
-    expect run_command("in -o ./in") == refusal(2, "--out is the trace (see --help)")
+    expect run_command("in -o ./in{each("", " --report")}")
+      == refusal(2, "--out is the trace (see --help)")
     expect read_file("in") == sample
   })
 }
@@ -731,6 +732,8 @@ test "a bad --vs or a bad trace means no report, and the --vs is reported first"
     expect run_command("t --report")
       == refusal(1, "line 2: expected a page number, such as 42 or 0x2a")
     expect run_command("- --report", input: "# empty") == refusal(1, "the trace has no accesses")
+    write_file("t", "# nothing yet\n\n")
+    expect run_command("t --report") == refusal(1, "the trace has no accesses")
     expect run_command("- --report --ticks 1", input: "0 1\n2147483647 1")
       == refusal(1, "line 2: expected a tick from 0 to 2147483646")
   })
@@ -998,7 +1001,7 @@ test "a page number that's too large is refused with the limit" with scenarios {
   with_tool(() => {
     expect run_command("- --report", input: "0 1\n1 {number}\n")
       == refusal(1, "line 2: expected a page number up to 0xffffffffffffffff")
-    for value in ["{number}", "0-{number}", "{number}-0"] {
+    for value in ["{number}", "0-{number}", "{number}-0", "x-{number}", "1-2-{number}"] {
       result = run_command("in --lock {value} --report")
       expect result.exit_code == 2 and result.stdout == ""
       expect result.stderr.replace("\"", "")
@@ -1121,5 +1124,52 @@ test "README.md's locks give what it says on the example" with scenarios {
     )
     too_many = run_command("- --lock 0-47 --report", input: text).stdout
     expect too_many.contains("burst 76-399: ") and too_many.contains(", unfinished\n")
+  })
+}
+
+test "a piped trace in any order and style replaces an empty file, and is reported" with scenarios {
+  with_tool(() => {
+    write_file("empty.ppm", "")
+    expect_report(
+      "- --size 6 --min 1 --low 2 --high 4 --report -o empty.ppm",
+      "# out of order\r\n6 2 1\r2\t4 # and not 9\n\n  0 3 1 0x2\r\n02 5 3\n",
+      """
+        set 1: min 1, low 2, high 4
+        burst 2-3: free 1, reclaimed 3, returned 2, stalls 0
+        total: accesses 8, faults 7, refaults 2, stalls 0, bursts 1, reclaimed 3, resident 4
+        """,
+    )
+
+    expect read_file_bytes("empty.ppm")?.strip_prefix("P6\n7 11\n255\n")?.size == 7 * 11 * 3
+  })
+}
+
+test "a report with no other option is of the default zone" with scenarios {
+  with_tool(() => {
+    expect_report("t --report", line_with(0, 62) + "20 0 61\n", """
+      set 1: min 4, low 8, high 20
+      burst 0-7: free 4, reclaimed 16, returned 0, stalls 2
+      total: accesses 64, faults 63, refaults 1, stalls 2, bursts 1, reclaimed 16, resident 45
+      """)
+  })
+}
+
+test "a set that runs out of room on the last tick is fine if --ticks ends first" with scenarios {
+  text = "0 1 2 3\n3 7\n10 7 4\n1234 5\n"
+  zone = "t --lock 1-4 --size 6 --min 1 --low 2 --high 4 --vs 2,2,2"
+  with_tool(() => {
+    write_file("t", text)
+    expect run_command("{zone} --report") == no_room(2, 1234)
+    expect_report("{zone} --ticks 1234 --report", text, """
+      set 1: min 1, low 2, high 4
+      burst 10-1233: free 1, reclaimed 1, returned 0, stalls 0, unfinished
+      total: accesses 6, faults 5, refaults 0, stalls 0, bursts 1, reclaimed 1, resident 4
+
+      set 2: min 2, low 2, high 2
+      total: accesses 6, faults 5, refaults 0, stalls 1, bursts 0, reclaimed 0, resident 4
+      """)
+
+    expect run_command("{zone} --scale 100 -o a.ppm") == too_large("123500 by 2600")
+    expect read_file_bytes("a.ppm") is none
   })
 }
