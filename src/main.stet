@@ -6,6 +6,7 @@ import file_changes
 import io
 import sockets
 import tasks
+import ./command_line { Options }
 import ./picture { Factor, Layout }
 import ./ppm
 import ./reports
@@ -13,145 +14,7 @@ import ./room
 import ./rules
 import ./strips { TickCount }
 import ./traces { Lock, Tick, Trace }
-import ./zones { GenerationCount, Positive, Settings }
-
-// Replays a page-access trace through a memory zone, and draws each page's age on each tick.
-data Options {
-  trace: cli.FileOrDash,             // lines of "TICK PAGE..."
-  out: cli.FileOrDash?,              // where to save the PPM, which is optional with --report
-  report: Bool,                      // print each set's bursts and totals
-  size: Size = 64,                   // pages in the zone
-  min: Size = 4,                     // faults evict pages themselves to keep this many free
-  low: Size = 8,                     // kswapd wakes when fewer pages than this are free
-  high: Size = 20,                   // kswapd sleeps when this many pages are free
-  vs: List<Text>,                    // other watermarks to compare with those
-  lock: List<Text>,                  // a page, or a range FIRST-LAST, that's never evicted
-  batch: Positive = 2,               // the most pages that kswapd evicts in a tick
-  age_every: Positive = 8,           // ticks from one aging pass to the next
-  generations: GenerationCount = 8,  // generations that a page ages through
-  ticks: Factor?,                    // ticks to replay, if not up to the trace's last
-  scale: Factor = 1,                 // pixels to a tick and to a page
-}
-
-Options is cli.Cli {
-  trace as "TRACE", out as "-o --out FILE", vs as "--vs MIN,LOW,HIGH", lock as "--lock PAGES"
-}
-
-const out_is_stdout: LogLine = "--out is standard output, which --report needs"
-
-fn check_outputs(options: Options) {
-  if options.out is none and not options.report { fail cli.invalid("heatstrip", "--out is needed") }
-  if options.report and options.out is some(out) and out.file() is none {
-    fail cli.invalid("heatstrip", out_is_stdout)
-  }
-}
-
-// The messages give the values, since some of them may be defaults that the user didn't type.
-fn settings_from(options: Options) -> Settings {
-  claim succeeds
-    == (options.min <= options.low <= options.high <= options.size and options.min < options.size)
-  claim if succeeds {
-    (result.size, result.min, result.low, result.high)
-        == (options.size, options.min, options.low, options.high)
-      and (result.batch, result.age_every, result.generations)
-        == (options.batch, options.age_every, options.generations)
-  }
-
-  Options { size, min, low, high, batch, age_every, generations, .. } = options
-  if min > low {
-    fail cli.invalid("heatstrip", "--min {min} is above --low {low}")
-  }
-
-  if low > high {
-    fail cli.invalid("heatstrip", "--low {low} is above --high {high}")
-  }
-
-  if high > size {
-    fail cli.invalid("heatstrip", "--high {high} is above --size {size}")
-  }
-
-  if min == size {
-    fail cli.invalid("heatstrip", "--min {min} leaves no page to use")
-  }
-
-  Settings { size, min, low, high, batch, age_every, generations }
-}
-
-// Reads a value of --vs.
-fn parse_watermarks(value: Str) -> (Int, Int, Int)? {
-  [min, low, high] = value.split(',').list() else return none
-  (try min.parse_digits(10), try low.parse_digits(10), try high.parse_digits(10))
-}
-
-// The first set's settings, with the watermarks in a value of --vs.
-fn with_watermarks(first: Settings, value: Str) -> Settings {
-  claim succeeds
-    == (parse_watermarks(value) is some((min, low, high))
-      and 0 <= min <= low <= high <= first.size
-      and min < first.size)
-  claim if succeeds { is_variation(result, first, value) }
-
-  (min, low, high) = parse_watermarks(value) else fail cli.invalid(
-    "heatstrip",
-    "--vs {value} must be MIN,LOW,HIGH, in decimal and up to --size",
-  )
-
-  size = first.size
-  if not (0 <= min <= low <= high <= size and min < size) {
-    fail cli.invalid(
-      "heatstrip",
-      "--vs {value} needs MIN <= LOW <= HIGH <= {size} and MIN < {size}",
-    )
-  }
-
-  Settings { ..first, min, low, high }
-}
-
-// A set has the watermarks in its value of --vs, and is otherwise like the first.
-spec fn is_variation(set: Settings, first: Settings, value: Str) -> Bool {
-  parse_watermarks(value) is some((min, low, high))
-    and (set.min, set.low, set.high) == (min, low, high)
-    and (set.size, set.batch, set.age_every, set.generations)
-      == (first.size, first.batch, first.age_every, first.generations)
-}
-
-// The settings for each set of watermarks, in order.
-fn sets_from(options: Options) -> List<Settings> {
-  claim if succeeds {
-    result.size == 1 + options.vs.size
-      and result[0] == settings_from(options)
-      and every at, value in options.vs { is_variation(result[at + 1], result[0], value) }
-  }
-
-  first = settings_from(options)
-  var sets: List<Settings> = [first]
-  for value in options.vs { sets.push(with_watermarks(first, value)) }
-  sets
-}
-
-fn locks_from(options: Options) -> List<Lock> {
-  claim succeeds == every value in options.lock { traces.parse_lock(value) is not none }
-  claim if succeeds {
-    result.size == options.lock.size
-      and every at, value in options.lock { traces.parse_lock(value) == result[at] }
-  }
-
-  var locks = List<Lock>()
-  for value in options.lock {
-    lock = traces.parse_lock(value) else fail cli.invalid("heatstrip", lock_message(value))
-    locks.push(lock)
-  }
-
-  locks
-}
-
-fn lock_message(value: Str) -> LogLine {
-  if value.split('-').any(traces.is_too_large) {
-    "--lock {value} goes past the last page, 0xffffffffffffffff"
-  } else {
-    "--lock {value} must be a page, or FIRST-LAST with FIRST <= LAST"
-  }
-}
+import ./zones { Settings }
 
 spec fn all_have_room(trace: Trace, sets: [Settings], ticks: Int) -> Bool {
   every settings in sets {
@@ -202,7 +65,7 @@ fn check_stdout(out: Path?, source: io.Stat?) {
 
   path = out else return
   if stdout.kind is not :char_device and io.stat(path) is some(stat) and stat.is_same_file(stdout) {
-    fail cli.invalid("heatstrip", out_is_stdout)
+    fail cli.invalid("heatstrip", command_line.out_is_stdout)
   }
 }
 
@@ -323,7 +186,7 @@ fn run(options: Options) {
   claim before picture.draw(drawn, _, _) {
     any strips.replay_each(replayed, replayed_with, count) returned replays {
       identical(drawn, replays)
-        and last sets_from(given) returned chosen
+        and last command_line.sets_from(given) returned chosen
         and identical(given, options)
         and replayed_with == chosen
         and last traces.parse(_, _) returned parsed
@@ -334,7 +197,9 @@ fn run(options: Options) {
 
   // The trace is read with the options' locks, which every set then shares.
   claim before traces.parse(_, locked) {
-    last locks_from(given) returned chosen and identical(given, options) and locked == chosen
+    last command_line.locks_from(given) returned chosen
+      and identical(given, options)
+      and locked == chosen
   }
 
   // It's drawn at the options' scale, with room for every set and every page of the trace.
@@ -376,7 +241,7 @@ fn run(options: Options) {
       and file_changes.save_by_writer never called
       and io.write_stdout never called
       and any traces.parse(_, _) returned parsed {
-        last sets_from(_) returned chosen
+        last command_line.sets_from(_) returned chosen
           and not all_have_room(parsed, chosen, options.ticks else parsed.length())
       }
   }
@@ -389,7 +254,7 @@ fn run(options: Options) {
 
   // The report is of the same trace, sets and ticks, whether or not there's a picture.
   claim before print_report(reported, reported_with, count) {
-    last sets_from(given) returned chosen
+    last command_line.sets_from(given) returned chosen
       and identical(given, options)
       and reported_with == chosen
       and last traces.parse(_, _) returned parsed
@@ -409,9 +274,9 @@ fn run(options: Options) {
   // A report alone makes no strip.
   claim if options.out is none { strips.replay_each never called }
 
-  check_outputs(options)
-  sets = sets_from(options)
-  locks = locks_from(options)
+  command_line.check_outputs(options)
+  sets = command_line.sets_from(options)
+  locks = command_line.locks_from(options)
   (trace, source) = read_trace(options, locks)
   if trace.accesses.is_empty() { fail NoAccesses {} }
   ticks: Int = options.ticks else trace.length()
@@ -446,16 +311,20 @@ fn room_message(failure: NoRoom) -> LogLine {
   message
 }
 
+// Reports a run that the options rule out, as cli does its own mistakes, with exit code 2.
+fn refuse(message: LogLine) -> u8 { cli.report(cli.invalid("heatstrip", message)) }
+
 fn main() -> u8 {
   run(cli.read<Options>("heatstrip")) catch e {
     return match e {
       cli.Error(error) => cli.report(error)
+      command_line.BadOption(bad) => refuse(bad.message)
       io.Error(error) => io.report(2, "heatstrip: {error}")
       traces.InvalidLine(line) =>
         io.report(1, "heatstrip: line {line.line_number}: {line.problem.message}")
       NoAccesses(_) => io.report(1, "heatstrip: the trace has no accesses")
-      picture.TooLarge(size) => cli.report(cli.invalid("heatstrip", size_message(size)))
-      NoRoom(failure) => cli.report(cli.invalid("heatstrip", room_message(failure)))
+      picture.TooLarge(size) => refuse(size_message(size))
+      NoRoom(failure) => refuse(room_message(failure))
       NotSaved(failure) => io.report(3, "heatstrip: the picture wasn't saved: {failure.error}")
       NotPrinted(failure) => io.report(3, "heatstrip: the report wasn't printed: {failure.error}")
     }
