@@ -1,5 +1,6 @@
 // The options, and the settings and locks that they stand for.
 import cli
+import ./outputs { Clash, Destination }
 import ./picture { Factor }
 import ./traces { Lock }
 import ./zones { GenerationCount, Positive, Settings }
@@ -28,13 +29,16 @@ Options is cli.Cli {
 
 pub data BadOption { message: LogLine }
 
-pub const out_is_stdout: LogLine = "--out is standard output, which --report needs"
-
-pub fn check_outputs(options: Options) {
-  if options.out is none and not options.report { fail BadOption { message: "--out is needed" } }
-  if options.report and options.out is some(out) and out.file() is none {
-    fail BadOption { message: out_is_stdout }
+// Where the picture goes, if there's one. A run needs a picture or a report, and can't print both.
+pub fn destination_from(options: Options) -> Destination? {
+  out = options.out else {
+    if options.report { return none }
+    fail BadOption { message: "--out is needed" }
   }
+
+  if out.path() is some(path) { return :path(path) }
+  if options.report { fail Clash.report_is_picture }
+  :stdout
 }
 
 // The messages give the values, since some of them may be defaults that the user didn't type.

@@ -7,13 +7,14 @@ import io
 import sockets
 import tasks
 import ./command_line { Options }
+import ./inputs { Source }
+import ./outputs { Destination }
 import ./picture { Factor, Layout }
-import ./ppm
 import ./reports
 import ./room
 import ./rules
 import ./strips { TickCount }
-import ./traces { Lock, Tick, Trace }
+import ./traces { Tick, Trace }
 import ./zones { Settings }
 
 spec fn all_have_room(trace: Trace, sets: [Settings], ticks: Int) -> Bool {
@@ -31,68 +32,14 @@ fn check_room(trace: Trace, sets: [Settings], ticks: TickCount) {
   }
 }
 
-// Also says which file the trace is in. That's none for a stream, which could come from any file.
-fn open_trace(path: Path?) -> (io.Reader, io.Stat?) {
-  file = if path is some(input) {
-    io.open(input)
-  } else {
-    io.open_stdin() else return (io.stdin(), none)
-  }
-
-  stat = file.stat()
-  (file.into_reader(), if stat.kind is :file { stat } else { none })
-}
-
-// Fails if saving to `out`, or printing if it's none, could damage the trace that's in `source`.
-fn check_out(out: Path?, source: io.Stat?) {
-  if source is some(file) {
-    target = if out is some(path) { io.stat(path) } else { stream_stat("/dev/stdout") }
-    if target is some(stat) and stat.is_same_file(file) {
-      fail cli.invalid("heatstrip", "--out is the trace")
-    }
-  } else if out is some(path) and has_other_data(path) {
-    fail cli.invalid("heatstrip", "--out isn't a PPM, and may be the trace")
-  }
-}
-
-// Fails if printing the report could damage the trace that's in `source`, or if the picture would
-// go to the same place. A device such as /dev/null can take both.
-fn check_stdout(out: Path?, source: io.Stat?) {
-  stdout = stream_stat("/dev/stdout") else return
-  if source is some(file) and stdout.is_same_file(file) {
-    fail cli.invalid("heatstrip", "standard output is the trace")
-  }
-
-  path = out else return
-  if stdout.kind is not :char_device and io.stat(path) is some(stat) and stat.is_same_file(stdout) {
-    fail cli.invalid("heatstrip", command_line.out_is_stdout)
-  }
-}
-
-// A standard stream is already open, so it can be printed to even where it can't be looked up.
-fn stream_stat(name: Path) -> io.Stat? {
-  io.stat(name) catch _ { none }
-}
-
-fn is_standard_stream(file: io.Stat) -> Bool {
-  streams = [stream_stat("/dev/stdout"), stream_stat("/dev/stderr")]
-  streams.any(stream => stream is some(stat) and stat.is_same_file(file))
-}
-
-// Whether this is a file that holds something other than a picture.
-fn has_other_data(path: Path) -> Bool {
-  stat = io.stat(path) else return false
-  stat.kind is :file and stat.size > 0 and not ppm.is_ppm(io.open(path))
-}
-
 // Saves or prints what `fill` adds. Ctrl-C cancels a save, which then removes its unfinished file.
-fn save(out: Path?, source: io.Stat?, fill: fn(fn([u8]) fails io.Error) fails io.Error) {
+fn save(out: Destination, source: Source, fill: fn(fn([u8]) fails io.Error) fails io.Error) {
   claim if succeeds {
     io.save_or_print returned _ or file_changes.save_by_writer returned _
   }
 
   // Signals aren't caught for a pipe or a device, which has nothing to remove, and may block.
-  path = out else return io.save_or_print(none, fill)
+  :path(path) = out else return io.save_or_print(none, fill)
   if io.stat(path) is some(stat) and stat.kind is not :file { return io.save_or_print(path, fill) }
 
   (_, received) = sockets.until_signal([:int, :term, :hup], 5s, () => {
@@ -114,8 +61,8 @@ const bytes_per_sync = 16_000_000
 
 // A standard stream may lead to a file too, and so may a descriptor such as /dev/fd/3, which
 // `save_by_writer` calls invalid. Those are left to `save_or_print`, which writes them in place.
-fn save_file(path: Path, source: io.Stat?, fill: fn(fn([u8]) fails io.Error) fails io.Error) {
-  if io.stat(path) is some(stat) and is_standard_stream(stat) {
+fn save_file(path: Path, source: Source, fill: fn(fn([u8]) fails io.Error) fails io.Error) {
+  if io.stat(path) is some(stat) and outputs.is_standard_stream(stat) {
     return io.save_or_print(path, fill)
   }
 
@@ -133,7 +80,7 @@ fn save_file(path: Path, source: io.Stat?, fill: fn(fn([u8]) fails io.Error) fai
 
     // Drawing takes a while, so look again at what's about to be replaced.
     file.sync()
-    check_out(path, source)
+    outputs.keep_picture_off_trace(:path(path), source)
   }) catch io.Error(error) {
     if has_begun or error.reason is not :invalid { fail error }
     io.save_or_print(path, fill)
@@ -159,27 +106,9 @@ fn print_report(trace: Trace, sets: [Settings], ticks: TickCount) {
   }
 }
 
-type NoAccesses {}
 type NoRoom { set: Int, tick: Tick }
 type NotSaved { error: io.Error }
 type NotPrinted { error: io.Error }
-
-// Reads the trace, unless an output could damage it. Also says which file it's in, if that's known.
-fn read_trace(options: Options, locks: [Lock]) -> (Trace, io.Stat?) {
-  // A pipe is read to its end first. Its writer may be recording it at --out, as tee does, and
-  // would be cut off by an earlier refusal.
-  (reader, source) = open_trace(options.trace.path())
-  input = reader.read_all()
-  if options.out is some(out) {
-    check_out(out.path(), source) catch io.Error(error) { fail NotSaved { error } }
-  }
-
-  if options.report {
-    check_stdout(options.out?.path(), source) catch io.Error(error) { fail NotSaved { error } }
-  }
-
-  (traces.parse(input.utf8_lossy(), locks), source)
-}
 
 fn run(options: Options) {
   // What's drawn is the replay of the trace that was read, with each of the options' sets.
@@ -230,9 +159,12 @@ fn run(options: Options) {
   claim before file_changes.save_by_writer(_, _, _) { strips.replay_each returned _ }
 
   // --out is only judged once the whole trace has arrived, and nothing is drawn unless it passed.
-  claim before check_out(_, _) { io.Reader.read_all returned _ }
+  claim before outputs.keep_picture_off_trace(_, _) { io.Reader.read_all returned _ }
   claim before picture.draw(_, _, _) {
-    last check_out(checked, _) returned _ and identical(checked, options.out?.path())
+    last outputs.keep_picture_off_trace(checked, _) returned _ and match checked {
+      :stdout => options.out?.path() is none
+      :path(path) => options.out?.path() is some(named) and identical(path, named)
+    }
   }
 
   // A run is only refused for its locks if a set has no room for them, and then writes nothing.
@@ -274,18 +206,23 @@ fn run(options: Options) {
   // A report alone makes no strip.
   claim if options.out is none { strips.replay_each never called }
 
-  command_line.check_outputs(options)
+  destination = command_line.destination_from(options)
   sets = command_line.sets_from(options)
   locks = command_line.locks_from(options)
-  (trace, source) = read_trace(options, locks)
-  if trace.accesses.is_empty() { fail NoAccesses {} }
+  input = inputs.read_whole(options.trace.path())
+  source = input.source
+  outputs.check_for_clashes(source, destination, options.report) catch io.Error(error) {
+    fail NotSaved { error }
+  }
+
+  trace = input.into_trace(locks)
   ticks: Int = options.ticks else trace.length()
-  if options.out is some(out) {
+  if destination is some(out) {
     strip_count = Factor.of(sets.size) else panic("no command line holds billions of options")
     layout = Layout.of(ticks, trace.page_count, options.scale, strip_count)
     check_room(trace, sets, ticks)  // A picture's size is reported first.
     replays = strips.replay_each(trace, sets, ticks)
-    save(out.path(), source, add => picture.draw(replays, layout, add)) catch io.Error(error) {
+    save(out, source, add => picture.draw(replays, layout, add)) catch io.Error(error) {
       // The signal ends the run here, since freeing the strips could take a second.
       if error.reason is :canceled { tasks.quit(3) }
       fail NotSaved { error }
@@ -319,10 +256,11 @@ fn main() -> u8 {
     return match e {
       cli.Error(error) => cli.report(error)
       command_line.BadOption(bad) => refuse(bad.message)
+      outputs.Clash(clash) => refuse(clash.message)
       io.Error(error) => io.report(2, "heatstrip: {error}")
       traces.InvalidLine(line) =>
         io.report(1, "heatstrip: line {line.line_number}: {line.problem.message}")
-      NoAccesses(_) => io.report(1, "heatstrip: the trace has no accesses")
+      inputs.NoAccesses(_) => io.report(1, "heatstrip: the trace has no accesses")
       picture.TooLarge(size) => refuse(size_message(size))
       NoRoom(failure) => refuse(room_message(failure))
       NotSaved(failure) => io.report(3, "heatstrip: the picture wasn't saved: {failure.error}")

@@ -8,6 +8,7 @@ import system { FakeDisk }
 import tasks
 import unix { SignalKind }
 import ./model
+import ./traces { Lock }
 
 const sample = "0 1 2 3\n3 1\n"
 const small_picture = "P6\n1 1\n255\nabc"
@@ -546,7 +547,7 @@ test "a save takes no more rows after a signal"
     with Signals = sockets.FakeSignals.new(), Fs, Disk, FileInfo, FileControl = FakeDisk.new() {
   Signals.after(3500ms, each(SignalKind.int, SignalKind.term, SignalKind.hup))
   var rows = 0
-  expect save("out", none, add => {
+  expect save(:path("out"), :stream, add => {
     for _ in 0..10 {
       _ = tasks.sleep(1s)  // This is the time that a row takes to draw.
       add("row")
@@ -563,7 +564,7 @@ test "a save of any size never has more than 20 MB to sync"
   piece = List.filled(each(3000, 65_536), u8(7))
   count = 45_000_000 / piece.size
   var syncs = 0, unsynced = 0
-  save("out", none, add => {
+  save(:path("out"), :stream, add => {
     for _ in 0..count {
       add(piece)
       unsynced += piece.size

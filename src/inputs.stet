@@ -1,0 +1,35 @@
+// Reads the trace from its file or from standard input.
+import io
+import ./traces { Lock, Trace }
+
+// Where the trace is kept. A pipe, a terminal or any other stream could be fed from any file.
+pub type Source = file(io.Stat) | stream
+
+// All that was read, before it's parsed.
+pub type Input { pub readonly source: Source, bytes: List<u8> }
+
+pub type NoAccesses {}
+
+// Reads to the end of the file at `path`, or of standard input.
+pub fn read_whole(path: Path?) -> Input {
+  (reader, source) = open(path)
+  Input { source, bytes: reader.read_all() }
+}
+
+fn open(path: Path?) -> (io.Reader, Source) {
+  file = if path is some(named) {
+    io.open(named)
+  } else {
+    io.open_stdin() else return (io.stdin(), :stream)
+  }
+
+  stat = file.stat()
+  (file.into_reader(), if stat.kind is :file { :file(stat) } else { :stream })
+}
+
+// This takes the input, so that its bytes are freed before the replay.
+pub fn Input.into_trace(take self, locks: [Lock]) -> Trace {
+  trace = traces.parse(@bytes.utf8_lossy(), locks)
+  if trace.accesses.is_empty() { fail NoAccesses {} }
+  trace
+}
