@@ -4,15 +4,14 @@ must only panic explicitly
 import cli
 import file_changes
 import io
-import sockets
-import tasks
 import ./command_line { Options }
-import ./inputs { Source }
-import ./outputs { Destination }
+import ./inputs
+import ./outputs
 import ./picture { Factor, Layout }
 import ./reports
 import ./room
 import ./rules
+import ./saving
 import ./strips { TickCount }
 import ./traces { Tick, Trace }
 import ./zones { Settings }
@@ -29,61 +28,6 @@ fn check_room(trace: Trace, sets: [Settings], ticks: TickCount) {
 
   for at, settings in sets {
     if room.runs_out_on(trace, settings, ticks) is some(tick) { fail NoRoom { set: at + 1, tick } }
-  }
-}
-
-// Saves or prints what `fill` adds. Ctrl-C cancels a save, which then removes its unfinished file.
-fn save(out: Destination, source: Source, fill: fn(fn([u8]) fails io.Error) fails io.Error) {
-  claim if succeeds {
-    io.save_or_print returned _ or file_changes.save_by_writer returned _
-  }
-
-  // Signals aren't caught for a pipe or a device, which has nothing to remove, and may block.
-  :path(path) = out else return io.save_or_print(none, fill)
-  if io.stat(path) is some(stat) and stat.kind is not :file { return io.save_or_print(path, fill) }
-
-  (_, received) = sockets.until_signal([:int, :term, :hup], 5s, () => {
-    save_file(path, source, add => fill(piece => {
-      if not tasks.yield_now() { fail io.error(path, :canceled) }
-      add(piece)
-    }))
-  })
-
-  // The signal only ends the run once it quits, so fail, or a report would still be printed.
-  if received is some(signal) {
-    Signals.exit_with_signal(signal)
-    fail io.error(path, :canceled)
-  }
-}
-
-// A signal has to wait for any sync that has begun, so a file is synced after each of these.
-const bytes_per_sync = 16_000_000
-
-// A standard stream may lead to a file too, and so may a descriptor such as /dev/fd/3, which
-// `save_by_writer` calls invalid. Those are left to `save_or_print`, which writes them in place.
-fn save_file(path: Path, source: Source, fill: fn(fn([u8]) fails io.Error) fails io.Error) {
-  if io.stat(path) is some(stat) and outputs.is_standard_stream(stat) {
-    return io.save_or_print(path, fill)
-  }
-
-  var has_begun = false
-  file_changes.save_by_writer(path, file => {
-    has_begun = true
-    var synced: Size = 0
-    fill(piece => {
-      file.add(piece)
-      if file.position() - synced >= bytes_per_sync {
-        file.sync()
-        synced = file.position()
-      }
-    })
-
-    // Drawing takes a while, so look again at what's about to be replaced.
-    file.sync()
-    outputs.keep_picture_off_trace(:path(path), source)
-  }) catch io.Error(error) {
-    if has_begun or error.reason is not :invalid { fail error }
-    io.save_or_print(path, fill)
   }
 }
 
@@ -161,10 +105,8 @@ fn run(options: Options) {
   // --out is only judged once the whole trace has arrived, and nothing is drawn unless it passed.
   claim before outputs.keep_picture_off_trace(_, _) { io.Reader.read_all returned _ }
   claim before picture.draw(_, _, _) {
-    last outputs.keep_picture_off_trace(checked, _) returned _ and match checked {
-      :stdout => options.out?.path() is none
-      :path(path) => options.out?.path() is some(named) and identical(path, named)
-    }
+    last outputs.keep_picture_off_trace(checked, _) returned _
+      and identical(checked.file(), options.out?.path())
   }
 
   // A run is only refused for its locks if a set has no room for them, and then writes nothing.
@@ -179,10 +121,7 @@ fn run(options: Options) {
   }
 
   // A run with --out only succeeds if the whole picture was drawn and saved.
-  claim if succeeds and options.out is not none {
-    (io.save_or_print returned _ or file_changes.save_by_writer returned _)
-      and picture.draw returned _
-  }
+  claim if succeeds and options.out is not none { saving.was_saved() and picture.draw returned _ }
 
   // The report is of the same trace, sets and ticks, whether or not there's a picture.
   claim before print_report(reported, reported_with, count) {
@@ -197,10 +136,7 @@ fn run(options: Options) {
   // It's printed just when it's asked for, and only after any picture has been saved.
   claim if succeeds and options.report { print_report returned _ }
   claim before io.write_stdout(_) {
-    options.report
-      and (options.out is none
-        or io.save_or_print returned _
-        or file_changes.save_by_writer returned _)
+    options.report and (options.out is none or saving.was_saved())
   }
 
   // A report alone makes no strip.
@@ -222,9 +158,7 @@ fn run(options: Options) {
     layout = Layout.of(ticks, trace.page_count, options.scale, strip_count)
     check_room(trace, sets, ticks)  // A picture's size is reported first.
     replays = strips.replay_each(trace, sets, ticks)
-    save(out, source, add => picture.draw(replays, layout, add)) catch io.Error(error) {
-      // The signal ends the run here, since freeing the strips could take a second.
-      if error.reason is :canceled { tasks.quit(3) }
+    saving.save(out, source, add => picture.draw(replays, layout, add)) catch io.Error(error) {
       fail NotSaved { error }
     }
   } else {

@@ -4,7 +4,6 @@ import server/scenarios {
   write_file,
 }
 import sim
-import system { FakeDisk }
 import tasks
 import unix { SignalKind }
 import ./model
@@ -540,41 +539,6 @@ test "whenever a signal comes, it ends the run and leaves only a whole picture" 
 
     expect was_stopped and has_finished
   })
-}
-
-// The rows are too small to reach the disk, whose calls would notice the signal themselves.
-test "a save takes no more rows after a signal"
-    with Signals = sockets.FakeSignals.new(), Fs, Disk, FileInfo, FileControl = FakeDisk.new() {
-  Signals.after(3500ms, each(SignalKind.int, SignalKind.term, SignalKind.hup))
-  var rows = 0
-  expect save(:path("out"), :stream, add => {
-    for _ in 0..10 {
-      _ = tasks.sleep(1s)  // This is the time that a row takes to draw.
-      add("row")
-      rows += 1
-    }
-  }) fails io.Error { reason: :canceled, .. }
-
-  expect rows == 3 and Fs.files.size == 0
-}
-
-// Nothing can cut a sync short, so a signal has to wait for all that it has to write.
-test "a save of any size never has more than 20 MB to sync"
-    with Signals = sockets.FakeSignals.new(), Fs, Disk, FileInfo, FileControl = FakeDisk.new() {
-  piece = List.filled(each(3000, 65_536), u8(7))
-  count = 45_000_000 / piece.size
-  var syncs = 0, unsynced = 0
-  save(:path("out"), :stream, add => {
-    for _ in 0..count {
-      add(piece)
-      unsynced += piece.size
-      expect unsynced <= 20_000_000
-      if Disk.sync_yielding.calls.size > syncs { unsynced = 0 }
-      syncs = Disk.sync_yielding.calls.size
-    }
-  })
-
-  expect Fs.files.get("out")?.size == count * piece.size
 }
 
 test "two runs that save to one file at once leave one of their pictures" with scenarios {

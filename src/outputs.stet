@@ -56,6 +56,10 @@ pub fn is_standard_stream(file: io.Stat) -> Bool {
   is_same(stream_stat("/dev/stdout"), file) or is_same(stream_stat("/dev/stderr"), file)
 }
 
+pub fn Destination.file(self) -> Path? {
+  if self is :path(path) { path } else { none }
+}
+
 fn Destination.stat(self) -> io.Stat? {
   match self {
     :stdout => stream_stat("/dev/stdout")
