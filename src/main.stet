@@ -10,30 +10,14 @@ import ./outputs
 import ./picture { Factor, Layout }
 import ./reports
 import ./room
-import ./rules
 import ./saving
 import ./strips { TickCount }
-import ./traces { Tick, Trace }
+import ./traces { Trace }
 import ./zones { Settings }
-
-spec fn all_have_room(trace: Trace, sets: [Settings], ticks: Int) -> Bool {
-  every settings in sets {
-    rules.has_room(trace.is_locked, trace.pages_before(ticks), settings)
-  }
-}
-
-// Every set is checked before any is drawn or printed, so that a refusal writes nothing.
-fn check_room(trace: Trace, sets: [Settings], ticks: TickCount) {
-  claim succeeds == all_have_room(trace, sets, ticks)
-
-  for at, settings in sets {
-    if room.runs_out_on(trace, settings, ticks) is some(tick) { fail NoRoom { set: at + 1, tick } }
-  }
-}
 
 // Only one set's numbers are in memory at a time.
 fn print_report(trace: Trace, sets: [Settings], ticks: TickCount) {
-  proved require all_have_room(trace, sets, ticks)
+  proved require room.all_have_room(trace, sets, ticks)
 
   // Each heading has the numbers that its set gives alone, and no set is left out.
   claim before reports.Report.text(report, number, settings) {
@@ -50,7 +34,6 @@ fn print_report(trace: Trace, sets: [Settings], ticks: TickCount) {
   }
 }
 
-type NoRoom { set: Int, tick: Tick }
 type NotSaved { error: io.Error }
 type NotPrinted { error: io.Error }
 
@@ -110,13 +93,13 @@ fn run(options: Options) {
   }
 
   // A run is only refused for its locks if a set has no room for them, and then writes nothing.
-  claim if fails NoRoom(_) {
+  claim if fails room.NoRoom(_) {
     io.save_or_print never called
       and file_changes.save_by_writer never called
       and io.write_stdout never called
       and any traces.parse(_, _) returned parsed {
         last command_line.sets_from(_) returned chosen
-          and not all_have_room(parsed, chosen, options.ticks else parsed.length())
+          and not room.all_have_room(parsed, chosen, options.ticks else parsed.length())
       }
   }
 
@@ -156,13 +139,13 @@ fn run(options: Options) {
   if destination is some(out) {
     strip_count = Factor.of(sets.size) else panic("no command line holds billions of options")
     layout = Layout.of(ticks, trace.page_count, options.scale, strip_count)
-    check_room(trace, sets, ticks)  // A picture's size is reported first.
+    room.check(trace, sets, ticks)  // A picture's size is reported first.
     replays = strips.replay_each(trace, sets, ticks)
     saving.save(out, source, add => picture.draw(replays, layout, add)) catch io.Error(error) {
       fail NotSaved { error }
     }
   } else {
-    check_room(trace, sets, ticks)
+    room.check(trace, sets, ticks)
   }
 
   if options.report {
@@ -173,12 +156,6 @@ fn run(options: Options) {
 fn size_message(size: picture.TooLarge) -> LogLine {
   var message: LogLine = "the picture would be {size.width} by {size.height} pixels,"
   message.add(" and the limit is {picture.max_pixels} in all: lower --ticks or --scale")
-  message
-}
-
-fn room_message(failure: NoRoom) -> LogLine {
-  var message: LogLine = "--lock leaves set {failure.set} no page to evict on tick {failure.tick}:"
-  message.add(" lock fewer pages or raise --size")
   message
 }
 
@@ -196,7 +173,7 @@ fn main() -> u8 {
         io.report(1, "heatstrip: line {line.line_number}: {line.problem.message}")
       inputs.NoAccesses(_) => io.report(1, "heatstrip: the trace has no accesses")
       picture.TooLarge(size) => refuse(size_message(size))
-      NoRoom(failure) => refuse(room_message(failure))
+      room.NoRoom(failure) => refuse(failure.message())
       NotSaved(failure) => io.report(3, "heatstrip: the picture wasn't saved: {failure.error}")
       NotPrinted(failure) => io.report(3, "heatstrip: the report wasn't printed: {failure.error}")
     }

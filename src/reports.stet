@@ -2,6 +2,7 @@
 part report_lemmas
 
 import ./aging { Page }
+import ./room
 import ./rules
 import ./strips { TickCount }
 import ./traces { Access, Tick, Trace }
@@ -43,7 +44,7 @@ spec fn covers(bursts: [Burst], tick: Int) -> Bool {
 // Replays the trace in a fresh zone. It makes no aging passes, which would cost time on idle ticks.
 // They change no number, since the page that has been idle longest is always among the oldest.
 pub fn replay(trace: Trace, settings: Settings, ticks: TickCount) -> Report {
-  proved require rules.has_room(trace.is_locked, trace.pages_before(ticks), settings)
+  proved require room.has_room(trace, settings, ticks)
   claim result.accesses == trace.pages_before(ticks).size
   claim result.refaults <= result.faults <= result.accesses
 
@@ -101,7 +102,7 @@ pub fn replay(trace: Trace, settings: Settings, ticks: TickCount) -> Report {
 
     spec before = zone
     proof traces.pages_through(trace, tick)
-    proof rules.room_earlier(trace, tick + 1, ticks, settings)
+    proof room.room_earlier(trace, tick + 1, ticks, settings)
     activity = zone.advance(accesses)
     proof if has_strip {
       follows_tick(before, zone, zone.column(activity), tick, strip, trace)

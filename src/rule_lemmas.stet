@@ -52,31 +52,3 @@ pub proof fn held_after(is_locked: [Bool], uses: [Int], used: Int) {
     page => is_locked[page] and uses.has(page),
   )
 }
-
-// There's room for one more use just when its page is held already, or some page isn't.
-pub proof fn room_after(is_locked: [Bool], uses: [Int], used: Int, settings: Settings) {
-  require 0 <= used < is_locked.size
-  claim has_room(is_locked, uses + [used], settings)
-    == (has_room(is_locked, uses, settings)
-      and held_count(is_locked, uses) + Int(not (is_locked[used] and uses.has(used)))
-        <= settings.size - settings.min)
-
-  held_after(is_locked, uses, used)
-}
-
-// If there's room for some uses, there's room for the first of them.
-pub proof fn room_for_fewer(is_locked: [Bool], uses: [Int], fewer: [Int], settings: Settings) {
-  require fewer.size <= uses.size and fewer == uses[..fewer.size]
-  claim if has_room(is_locked, uses, settings) { has_room(is_locked, fewer, settings) }
-}
-
-// If there's room up to some tick, there's room up to each one before it.
-pub proof fn room_earlier(trace: Trace, tick: Int, ticks: Int, settings: Settings) {
-  require tick <= ticks
-  claim if has_room(trace.is_locked, trace.pages_before(ticks), settings) {
-    has_room(trace.is_locked, trace.pages_before(tick), settings)
-  }
-
-  traces.pages_in_front(trace, tick)
-  traces.pages_in_front(trace, ticks)
-}

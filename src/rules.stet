@@ -156,11 +156,3 @@ pub spec fn keeps_locks(pages: [Page], is_locked: [Bool], uses: [Int]) -> Bool {
 pub spec fn held_count(is_locked: [Bool], uses: [Int]) -> Int {
   range_list(0, is_locked.size).count(page => is_locked[page] and uses.has(page))
 }
-
-// Each use's page fits above `min`, together with the locked pages that have been used by then.
-pub spec fn has_room(is_locked: [Bool], uses: [Int], settings: Settings) -> Bool {
-  every at, page in uses {
-    held_count(is_locked, uses[..at + 1]) + Int(is_locked.get(page) != true)
-      <= settings.size - settings.min
-  }
-}

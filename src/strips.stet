@@ -1,5 +1,6 @@
 // Replays a whole trace through a zone.
 import ./aging { Page }
+import ./room
 import ./rules
 import ./traces { Tick, Trace }
 import ./zones { Column, Settings, Zone }
@@ -14,9 +15,7 @@ pub data Replay { settings: Settings, strip: Strip }
 
 // Replays the trace in a fresh zone for each set of watermarks.
 pub fn replay_each(trace: Trace, sets: [Settings], ticks: TickCount) -> List<Replay> {
-  proved require every settings in sets {
-    rules.has_room(trace.is_locked, trace.pages_before(ticks), settings)
-  }
+  proved require room.all_have_room(trace, sets, ticks)
 
   claim result.size == sets.size and every each in result { each.strip.size == ticks }
   claim every at, settings in sets {
@@ -28,7 +27,7 @@ pub fn replay_each(trace: Trace, sets: [Settings], ticks: TickCount) -> List<Rep
 
 // Steps through every tick. This defines the strip, and the program runs `replay` in its place.
 pub fn plain_replay(trace: Trace, settings: Settings, ticks: TickCount) -> Strip {
-  proved require rules.has_room(trace.is_locked, trace.pages_before(ticks), settings)
+  proved require room.has_room(trace, settings, ticks)
   claim result.size == ticks
   claim every tick in 0..ticks { rules.hold_on(tick, result, trace, settings) }
 
@@ -58,7 +57,7 @@ pub fn plain_replay(trace: Trace, settings: Settings, ticks: TickCount) -> Strip
     invariant every done in 0..tick { rules.hold_on(done, strip, trace, settings) }
 
     proof traces.pages_through(trace, tick)
-    proof rules.room_earlier(trace, tick + 1, ticks, settings)
+    proof room.room_earlier(trace, tick + 1, ticks, settings)
     strip.push(Frozen.of(zone.step(tick, trace.accesses_at(tick))))
     proof aging.keeps_recent_pages(zone.table)
   }
@@ -68,7 +67,7 @@ pub fn plain_replay(trace: Trace, settings: Settings, ticks: TickCount) -> Strip
 
 // Skips each run of ticks in which nothing happens.
 pub fn replay(trace: Trace, settings: Settings, ticks: TickCount) -> Strip {
-  proved require rules.has_room(trace.is_locked, trace.pages_before(ticks), settings)
+  proved require room.has_room(trace, settings, ticks)
   claim same as plain_replay
   claim result.size == ticks
 
@@ -96,7 +95,7 @@ pub fn replay(trace: Trace, settings: Settings, ticks: TickCount) -> Strip {
       tick = end
     } else {
       proof traces.pages_through(trace, tick)
-      proof rules.room_earlier(trace, tick + 1, ticks, settings)
+      proof room.room_earlier(trace, tick + 1, ticks, settings)
       strip.push(Frozen.of(zone.step(tick, trace.accesses_at(tick))))
       tick += 1
     }

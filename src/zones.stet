@@ -1,5 +1,6 @@
 // A memory zone with its watermarks and kswapd, one tick at a time.
 import ./aging { Page, PageTable, resident_count }
+import ./room
 import ./rules
 import ./traces { Access, Tick }
 
@@ -46,7 +47,7 @@ pub type Zone {
   claim if @is_kswapd_awake { @free < @settings.high }
   claim if @is_kswapd_awake { @table.pages.size > @settings.size - @settings.low }
   claim rules.spares_pages(@table.pages, @free, @settings)
-  claim rules.has_room(@table.is_locked, @table.uses, @settings)
+  claim room.uses_fit(@table.is_locked, @table.uses, @settings)
   claim @table.oldest == @settings.generations - 1
 
 pub fn Zone.new(settings: Settings, is_locked: [Bool]) -> Zone {
@@ -55,43 +56,6 @@ pub fn Zone.new(settings: Settings, is_locked: [Bool]) -> Zone {
     table: PageTable.new(is_locked, u8(settings.generations - 1)),
     free: settings.size,
   }
-}
-
-// Whether each of these accesses could be given a page, without evicting one that's locked.
-pub spec fn Zone.has_room_for(self, accesses: [Access]) -> Bool {
-  rules.has_room(@table.is_locked, @table.uses + accesses.map(access => access.page), @settings)
-}
-
-// The first of these accesses that would find no page to evict, since locked pages have taken all
-// but `min`. They never leave, so this can be told without making the accesses.
-pub fn Zone.first_without_room(self, accesses: [Access]) -> Access? {
-  require every access in accesses { 0 <= access.page < @table.pages.size }
-  claim (result is none) == @has_room_for(accesses)
-
-  spec all = @table.uses + accesses.map(access => access.page)
-  spec var uses = all[..@table.uses.size]
-  var arrived = Set<Int>()
-  for at, access in accesses {
-    invariant uses == all[..@table.uses.size + at]
-      and rules.has_room(@table.is_locked, uses, @settings)
-    invariant @table.locked_count + arrived.size == rules.held_count(@table.is_locked, uses)
-    invariant every page in 0..@table.pages.size {
-      (@table.pages[page] is :locked or arrived.has(page))
-        == (@table.is_locked[page] and uses.has(page))
-    }
-
-    invariant @table.locked_count + arrived.size <= @settings.size - @settings.min
-
-    proof rules.held_after(@table.is_locked, uses, access.page)
-    proof rules.room_after(@table.is_locked, uses, access.page, @settings)
-    spec uses = uses + [access.page]
-    proof rules.room_for_fewer(@table.is_locked, all, uses, @settings)
-    if @table.pages[access.page] is :locked or arrived.has(access.page) { continue }
-    if @table.locked_count + arrived.size >= @settings.size - @settings.min { return access }
-    if @table.is_locked[access.page] { arrived.add(access.page) }
-  }
-
-  none
 }
 
 // The column for a tick on which nothing happens.
@@ -122,7 +86,11 @@ pub spec fn Zone.rests_on(self, tick: Int) -> Bool {
 // Runs one tick: an aging pass if one is due, then the tick's accesses, and then kswapd.
 pub fn Zone.step(edit self, tick: Tick, accesses: [Access]) -> Column {
   require every access in accesses { 0 <= access.page < @table.pages.size }
-  require @first_without_room(accesses) is none  // `same as` can't follow a `proved require`.
+
+  // `room.check` has passed before any replay, so this never fails. It still has to be tested at
+  // run time. If it were a `proved require`, the prover couldn't follow the loop in
+  // `strips.plain_replay`, and so couldn't show that skipping idle ticks changes nothing.
+  require room.first_without_room(self, accesses) is none
   claim @table.is_locked == old @table.is_locked
   claim @settings == old @settings and result.pages == @table.pages
   claim rules.is_balanced(result, @settings) and result.free == @free
@@ -161,7 +129,7 @@ pub fn Zone.column(self, activity: Activity) -> Column {
 // doesn't visit every page.
 pub fn Zone.advance(edit self, accesses: [Access]) -> Activity {
   require every access in accesses { 0 <= access.page < @table.pages.size }
-  proved require @has_room_for(accesses)
+  proved require room.accesses_fit(self, accesses)
   claim @table.is_locked == old @table.is_locked
   claim @settings == old @settings
   claim rules.is_balanced(@column(result), @settings)
@@ -181,24 +149,24 @@ pub fn Zone.advance(edit self, accesses: [Access]) -> Activity {
   }
 
   var faults = 0, refaults = 0, stalls = 0
-  spec room = @settings.size - @settings.min
+  spec usable = @settings.size - @settings.min
   for at, access in accesses {
     invariant @table.uses == old @table.uses + accesses[..at].map(each => each.page)
     invariant @table.is_locked == old @table.is_locked
     invariant rules.ages_in_order(old @table.pages, @table.pages, false, accesses[..at], @settings)
 
-    // Until the first stall, every page that's wanted is resident. After it, `room` of them are.
+    // Until the first stall, every page that's wanted is resident. After it, `usable` of them are.
     invariant resident_count(@table.pages)
-      == min(rules.wanted_count(old @table.pages, accesses[..at]), room)
-    invariant (stalls > 0) == (rules.wanted_count(old @table.pages, accesses[..at]) > room)
-    invariant stalls >= rules.wanted_count(old @table.pages, accesses[..at]) - room
+      == min(rules.wanted_count(old @table.pages, accesses[..at]), usable)
+    invariant (stalls > 0) == (rules.wanted_count(old @table.pages, accesses[..at]) > usable)
+    invariant stalls >= rules.wanted_count(old @table.pages, accesses[..at]) - usable
     invariant stalls > 0 or every page in 0..@table.pages.size {
       (@table.pages[page] is :resident(_) | :locked)
         == rules.is_wanted(old @table.pages, accesses[..at], page)
     }
 
     proof rules.wanted_after(old @table.pages, accesses, at)
-    proof has_room_at(old self, accesses, at)
+    proof room.has_room_at(old self, accesses, at)
     if @table.pages[access.page] is :untouched | :evicted { faults += 1 }
     if @table.pages[access.page] is :evicted { refaults += 1 }
     if @access(access.page) { stalls += 1 }
@@ -208,19 +176,6 @@ pub fn Zone.advance(edit self, accesses: [Access]) -> Activity {
   reclaimed = @run_kswapd()
   proof rules.kept_or_lost(old @table.pages, @table.pages, accesses)
   Activity { faults, refaults, stalls, kswapd_ran, reclaimed }
-}
-
-// Each access finds its page locked in memory, or else room that locked pages haven't taken.
-proof fn has_room_at(zone: Zone, accesses: [Access], at: Int) {
-  require zone.has_room_for(accesses) and 0 <= at < accesses.size
-  require every access in accesses { 0 <= access.page < zone.table.pages.size }
-
-  spec uses = zone.table.uses + accesses[..at].map(access => access.page)
-  spec page = accesses[at].page
-  claim (zone.table.is_locked[page] and uses.has(page))
-    or rules.held_count(zone.table.is_locked, uses) < zone.settings.size - zone.settings.min
-
-  rules.room_after(zone.table.is_locked, uses, page, zone.settings)
 }
 
 // Returns true if the access stalled, since it needed a page and only `min` were free.
@@ -236,7 +191,7 @@ fn Zone.access(edit self, page: Size) -> Bool {
   }
 
   proof rules.locked_or_not(@table.pages)
-  proof rules.room_after(@table.is_locked, @table.uses, page, @settings)
+  proof room.room_after(@table.is_locked, @table.uses, page, @settings)
   is_fault = @table.pages[page] is :untouched | :evicted
   must_stall = is_fault and @free == @settings.min
   if must_stall { _ = @table.evict_oldest() } else if is_fault { @free -= 1 }
