@@ -15,7 +15,7 @@ const separator_rows = 2
 const piece_pixels = 16_384
 
 // The most pixels that a picture may have, with the bands and after scaling.
-pub const max_pixels = 250_000_000
+const max_pixels = 250_000_000
 
 // A number of ticks or strips to draw, or a scale. None is larger than the longest trace's length.
 pub type Factor = Int where 1 <= it <= traces.max_ticks
@@ -27,6 +27,12 @@ type Side = Int where 1 <= it <= max_pixels
 
 // The size in pixels of a picture that was refused, which may not fit in an Int.
 pub data TooLarge { width: i128, height: i128 }
+
+pub fn TooLarge.message(self) -> LogLine {
+  var message: LogLine = "the picture would be {@width} by {@height} pixels,"
+  message.add(" and the limit is {max_pixels} in all: lower --ticks or --scale")
+  message
+}
 
 // The height in pixels of a whole picture.
 pub spec fn height_of(page_count: Int, scale: Int, strip_count: Int) -> Int {

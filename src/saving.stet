@@ -42,7 +42,7 @@ fn is_system_path(path: Path) -> Bool {
   }
 }
 
-// Whether either way of writing has succeeded.
+// Whether the picture has been written, by any route.
 pub spec fn was_saved() -> Bool {
   io.save_or_print returned _ or file_changes.save_by_writer returned _
 }
