@@ -3,10 +3,10 @@ test "an idle page rises one generation a pass, up to the oldest" {
   table.touch(0)
   table.age()
   table.touch(1)
-  expect table.pages == [:resident(1), :resident(0), :untouched]
+  expect table.pages == [:evictable(1), :evictable(0), :untouched]
   table.age()
   table.age()
-  expect table.pages == [:resident(2), :resident(2), :untouched]
+  expect table.pages == [:evictable(2), :evictable(2), :untouched]
 }
 
 test "an access makes an old or evicted page the youngest" {
@@ -15,10 +15,10 @@ test "an access makes an old or evicted page the youngest" {
   table.touch(1)
   table.age()
   expect table.evict_oldest() == 0
-  expect table.pages == [:evicted, :resident(1)]
+  expect table.pages == [:evicted, :evictable(1)]
   table.touch(0)
   table.touch(1)
-  expect table.pages == [:resident(0), :resident(0)]
+  expect table.pages == [:evictable(0), :evictable(0)]
 }
 
 test "within a generation, the page that has been idle longest goes first" {
@@ -29,11 +29,11 @@ test "within a generation, the page that has been idle longest goes first" {
   expect table.evict_oldest() == 2
 }
 
-test "a locked page is untouched until it's used, and then neither ages nor is evicted" {
+test "a lockable page is untouched until it's used, and then neither ages nor is evicted" {
   var table = PageTable.new([true, false, true, false], 3)
   for page in [0, 3, 0, 1] { table.touch(page) }
   table.age()
-  expect table.pages == [:locked, :resident(1), :untouched, :resident(1)]
+  expect table.pages == [:locked, :evictable(1), :untouched, :evictable(1)]
   expect table.evict_oldest() == 3
   expect table.evict_oldest() == 1
   expect table.locked_count == 1 and resident_count(table.pages) == 1 and not table.can_age()

@@ -90,7 +90,7 @@ fn Model.step(edit self, tick: Int, accesses: [WrittenAccess], rows: [PageNumber
   generations = Map.of_pairs(@resident)
   pages = rows.map(page => {
     if generations.get(page) is some(generation) {
-      return if is_in(@locks, page) { Page.locked } else { Page.resident(u8(generation)) }
+      return if is_in(@locks, page) { Page.locked } else { Page.evictable(u8(generation)) }
     }
 
     if @seen.has(page) { Page.evicted } else { Page.untouched }
@@ -209,7 +209,7 @@ fn is_right(
     :untouched => pixel == [0x2b, 0x2b, 0x2b]
     :locked => pixel == [63, 185, 80]
     :evicted => pixel == [0, 0, 0]
-    :resident(generation) => pixel == colors.pixel(:resident(generation))
+    :evictable(generation) => pixel == colors.pixel(:evictable(generation))
   }
 }
 

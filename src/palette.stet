@@ -44,14 +44,14 @@ pub fn PageColors.new(count: GenerationCount) -> PageColors {
 
 pub fn PageColors.pixel(self, page: Page) -> Pixel {
   claim match page {
-    :resident(generation) => result == @generations[generation]
+    :evictable(generation) => result == @generations[generation]
     :locked => result == [63, 185, 80]
     :untouched => result == untouched
     :evicted => result == [0, 0, 0]
   }
 
   match page {
-    :resident(generation) => @generations.get(generation) else panic("no page outlives the ramp")
+    :evictable(generation) => @generations.get(generation) else panic("no page outlives the ramp")
     :locked => locked
     :untouched => untouched
     :evicted => evicted

@@ -5,7 +5,7 @@ fn brightness(pixel: Pixel) -> Int {
 test "each generation is darker than the one before, and only an evicted page is black" {
   for count in 2..=aging.max_generations {
     colors = PageColors.new(count)
-    ramp = List.filled_by(count, generation => colors.pixel(:resident(u8(generation))))
+    ramp = List.filled_by(count, generation => colors.pixel(:evictable(u8(generation))))
     expect ramp[0] == [0xff, 0xf3, 0xb0]
     expect ramp[count - 1] == [0x4b, 0x2a, 0x9c]
     for at in 1..count { expect brightness(ramp[at]) < brightness(ramp[at - 1]) }

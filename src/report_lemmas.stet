@@ -1,10 +1,10 @@
 // Why a zone that makes no aging passes keeps the same pages as the one that's drawn.
 part of reports
 
-// The same pages are resident, locked and untouched, whatever their generations.
+// The same pages are evictable, locked and untouched, whatever their generations.
 spec fn is_alike(a: [Page], b: [Page]) -> Bool {
   a.size == b.size and every page in 0..a.size {
-    (a[page] is :resident(_)) == (b[page] is :resident(_))
+    (a[page] is :evictable(_)) == (b[page] is :evictable(_))
       and (a[page] is :locked) == (b[page] is :locked)
       and (a[page] is :untouched) == (b[page] is :untouched)
   }
@@ -84,7 +84,7 @@ proof fn follows_tick(
     before.settings,
   )
   require after.table.uses == trace.pages_before(tick + 1)
-    and after.table.is_locked == trace.is_locked
+    and after.table.is_lockable == trace.is_lockable
   claim follows(after, tick + 1, strip, trace) and strip[tick].kswapd_ran == column.kswapd_ran
 
   rules.same_locked_count(column.pages, strip[tick].pages)
@@ -110,7 +110,7 @@ proof fn follows_idle(zone: Zone, start: Tick, end: Int, strip: [Frozen<Column>]
   }
 
   require follows(zone, start, strip, trace) and zone.table.uses == trace.pages_before(start)
-  require not zone.is_kswapd_due() and zone.table.is_locked == trace.is_locked
+  require not zone.is_kswapd_due() and zone.table.is_lockable == trace.is_lockable
   claim follows(zone, end, strip, trace) and zone.table.uses == trace.pages_before(end)
   claim every tick in start..end { strip[tick].kswapd_ran == zone.is_kswapd_awake }
   decreases end - start

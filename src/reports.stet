@@ -65,12 +65,12 @@ pub fn replay(trace: Trace, settings: Settings, ticks: TickCount) -> Report {
   spec has_strip = strips.plain_replay(trace, settings, ticks) returns _
   spec strip = strips.plain_replay(trace, settings, ticks)
   last_ticks = last_access_ticks(trace, ticks)
-  var zone = Zone.new(settings, trace.is_locked), report = Report {}, tick = 0
+  var zone = Zone.new(settings, trace.is_lockable), report = Report {}, tick = 0
   while tick < ticks {
     invariant 0 <= tick <= ticks
     invariant zone.settings == settings and zone.table.pages.size == trace.page_count
     invariant zone.table.uses == trace.pages_before(tick)
-      and zone.table.is_locked == trace.is_locked
+      and zone.table.is_lockable == trace.is_lockable
     invariant report.refaults <= report.faults <= report.accesses == zone.table.uses.size
     invariant report.faults == report.reclaimed + report.stalls + settings.size - zone.free
     invariant report.bursts.sum(burst => burst.reclaimed) == report.reclaimed

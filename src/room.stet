@@ -1,4 +1,4 @@
-// Whether a zone has room for a trace's locked pages. Once they have taken all of it but `min`, a
+// Whether a zone has room for the pages that get locked. Once they have taken all but `min`, a
 // fault on any other page has nothing to evict, so such a run is refused before it's replayed.
 part room_lemmas
 
@@ -7,10 +7,10 @@ import ./strips { TickCount }
 import ./traces { Access, Tick, Trace }
 import ./zones { Settings, Zone }
 
-// Each use's page fits above `min`, together with the locked pages that have been used by then.
-pub spec fn uses_fit(is_locked: [Bool], uses: [Int], settings: Settings) -> Bool {
+// Each use's page fits above `min`, together with the pages that are locked by then.
+pub spec fn uses_fit(is_lockable: [Bool], uses: [Int], settings: Settings) -> Bool {
   every at, page in uses {
-    rules.held_count(is_locked, uses[..at + 1]) + Int(is_locked.get(page) != true)
+    rules.locked_count(is_lockable, uses[..at + 1]) + Int(is_lockable.get(page) != true)
       <= settings.size - settings.min
   }
 }
@@ -18,12 +18,12 @@ pub spec fn uses_fit(is_locked: [Bool], uses: [Int], settings: Settings) -> Bool
 // These accesses fit after those that the zone has already had.
 pub spec fn accesses_fit(zone: Zone, accesses: [Access]) -> Bool {
   uses = zone.table.uses + accesses.map(access => access.page)
-  uses_fit(zone.table.is_locked, uses, zone.settings)
+  uses_fit(zone.table.is_lockable, uses, zone.settings)
 }
 
 // The trace's accesses on these ticks fit in a fresh zone.
 pub spec fn has_room(trace: Trace, settings: Settings, ticks: Int) -> Bool {
-  uses_fit(trace.is_locked, trace.pages_before(ticks), settings)
+  uses_fit(trace.is_lockable, trace.pages_before(ticks), settings)
 }
 
 pub spec fn all_have_room(trace: Trace, sets: [Settings], ticks: Int) -> Bool {
@@ -53,9 +53,9 @@ fn runs_out_on(trace: Trace, settings: Settings, ticks: TickCount) -> Tick? {
   claim (result is none) == has_room(trace, settings, ticks)
 
   // Most runs lock few pages or none, and needn't pay for a pass over the accesses.
-  if trace.is_locked.count(is_locked => is_locked) < settings.size - settings.min { return none }
+  if trace.is_lockable.count(lockable => lockable) < settings.size - settings.min { return none }
 
-  first_without_room(Zone.new(settings, trace.is_locked), trace.accesses_before(ticks))?.tick
+  first_without_room(Zone.new(settings, trace.is_lockable), trace.accesses_before(ticks))?.tick
 }
 
 // The first of these accesses that would find no page to evict. Locked pages never leave, so this
@@ -69,25 +69,26 @@ pub fn first_without_room(zone: Zone, accesses: [Access]) -> Access? {
   var arrived = Set<Int>()
   for at, access in accesses {
     invariant uses == all[..zone.table.uses.size + at]
-      and uses_fit(zone.table.is_locked, uses, zone.settings)
-    invariant zone.table.locked_count + arrived.size == rules.held_count(zone.table.is_locked, uses)
+      and uses_fit(zone.table.is_lockable, uses, zone.settings)
+    invariant zone.table.locked_count + arrived.size
+      == rules.locked_count(zone.table.is_lockable, uses)
     invariant every page in 0..zone.table.pages.size {
       (zone.table.pages[page] is :locked or arrived.has(page))
-        == (zone.table.is_locked[page] and uses.has(page))
+        == (zone.table.is_lockable[page] and uses.has(page))
     }
 
     invariant zone.table.locked_count + arrived.size <= zone.settings.size - zone.settings.min
 
-    proof rules.held_after(zone.table.is_locked, uses, access.page)
-    proof room_after(zone.table.is_locked, uses, access.page, zone.settings)
+    proof rules.locked_after(zone.table.is_lockable, uses, access.page)
+    proof room_after(zone.table.is_lockable, uses, access.page, zone.settings)
     spec uses = uses + [access.page]
-    proof room_for_fewer(zone.table.is_locked, all, uses, zone.settings)
+    proof room_for_fewer(zone.table.is_lockable, all, uses, zone.settings)
     if zone.table.pages[access.page] is :locked or arrived.has(access.page) { continue }
     if zone.table.locked_count + arrived.size >= zone.settings.size - zone.settings.min {
       return access
     }
 
-    if zone.table.is_locked[access.page] { arrived.add(access.page) }
+    if zone.table.is_lockable[access.page] { arrived.add(access.page) }
   }
 
   none

@@ -1,21 +1,21 @@
 // Facts about room that the proofs of a tick and of a replay need.
 part of room
 
-// There's room for one more use just when its page is held already, or some page isn't.
-pub proof fn room_after(is_locked: [Bool], uses: [Int], used: Int, settings: Settings) {
-  require 0 <= used < is_locked.size
-  claim uses_fit(is_locked, uses + [used], settings)
-    == (uses_fit(is_locked, uses, settings)
-      and rules.held_count(is_locked, uses) + Int(not (is_locked[used] and uses.has(used)))
+// There's room for one more use just when its page is locked already, or some place isn't.
+pub proof fn room_after(is_lockable: [Bool], uses: [Int], used: Int, settings: Settings) {
+  require 0 <= used < is_lockable.size
+  claim uses_fit(is_lockable, uses + [used], settings)
+    == (uses_fit(is_lockable, uses, settings)
+      and rules.locked_count(is_lockable, uses) + Int(not (is_lockable[used] and uses.has(used)))
         <= settings.size - settings.min)
 
-  rules.held_after(is_locked, uses, used)
+  rules.locked_after(is_lockable, uses, used)
 }
 
 // If there's room for some uses, there's room for the first of them.
-proof fn room_for_fewer(is_locked: [Bool], uses: [Int], fewer: [Int], settings: Settings) {
+proof fn room_for_fewer(is_lockable: [Bool], uses: [Int], fewer: [Int], settings: Settings) {
   require fewer.size <= uses.size and fewer == uses[..fewer.size]
-  claim if uses_fit(is_locked, uses, settings) { uses_fit(is_locked, fewer, settings) }
+  claim if uses_fit(is_lockable, uses, settings) { uses_fit(is_lockable, fewer, settings) }
 }
 
 // If there's room up to some tick, there's room up to each one before it.
@@ -27,15 +27,15 @@ pub proof fn room_earlier(trace: Trace, tick: Int, ticks: Int, settings: Setting
   traces.pages_in_front(trace, ticks)
 }
 
-// Each access finds its page locked in memory, or else room that locked pages haven't taken.
+// Each access finds its page locked, or else room that locked pages haven't taken.
 pub proof fn has_room_at(zone: Zone, accesses: [Access], at: Int) {
   require accesses_fit(zone, accesses) and 0 <= at < accesses.size
   require every access in accesses { 0 <= access.page < zone.table.pages.size }
 
   spec uses = zone.table.uses + accesses[..at].map(access => access.page)
   spec page = accesses[at].page
-  claim (zone.table.is_locked[page] and uses.has(page))
-    or rules.held_count(zone.table.is_locked, uses) < zone.settings.size - zone.settings.min
+  claim (zone.table.is_lockable[page] and uses.has(page))
+    or rules.locked_count(zone.table.is_lockable, uses) < zone.settings.size - zone.settings.min
 
-  room_after(zone.table.is_locked, uses, page, zone.settings)
+  room_after(zone.table.is_lockable, uses, page, zone.settings)
 }

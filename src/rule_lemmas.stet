@@ -20,17 +20,17 @@ pub proof fn wanted_after(before: [Page], accesses: [Access], at: Int) {
 pub proof fn kept_or_lost(before: [Page], after: [Page], accesses: [Access]) {
   require after.size == before.size
   require every page in 0..after.size {
-    if after[page] is :resident(_) | :locked { is_wanted(before, accesses, page) }
+    if is_resident(after[page]) { is_wanted(before, accesses, page) }
   }
 
-  claim lost_count(before, after, accesses) + after.count(page => page is :resident(_) | :locked)
+  claim lost_count(before, after, accesses) + resident_count(after)
     == wanted_count(before, accesses)
 }
 
-// The pages in memory are those that are locked and those that can be evicted.
+// The resident pages are those that are locked and those that are evictable.
 pub proof fn locked_or_not(pages: [Page]) {
-  claim pages.count(page => page is :resident(_) | :locked)
-    == pages.count(page => page is :resident(_)) + pages.count(page => page is :locked)
+  claim resident_count(pages)
+    == pages.count(page => page is :evictable(_)) + pages.count(page => page is :locked)
 }
 
 pub proof fn same_locked_count(a: [Page], b: [Page]) {
@@ -39,16 +39,16 @@ pub proof fn same_locked_count(a: [Page], b: [Page]) {
   claim a.count(page => page is :locked) == b.count(page => page is :locked)
 }
 
-// One more use adds its page to those that are held, if it's locked and isn't among them.
-pub proof fn held_after(is_locked: [Bool], uses: [Int], used: Int) {
-  require 0 <= used < is_locked.size
-  claim held_count(is_locked, uses + [used])
-    == held_count(is_locked, uses) + Int(is_locked[used] and not uses.has(used))
+// One more use adds its page to those that are locked, if it's lockable and isn't among them.
+pub proof fn locked_after(is_lockable: [Bool], uses: [Int], used: Int) {
+  require 0 <= used < is_lockable.size
+  claim locked_count(is_lockable, uses + [used])
+    == locked_count(is_lockable, uses) + Int(is_lockable[used] and not uses.has(used))
 
   count_differs_at(
-    range_list(0, is_locked.size),
+    range_list(0, is_lockable.size),
     used,
-    page => is_locked[page] and (uses + [used]).has(page),
-    page => is_locked[page] and uses.has(page),
+    page => is_lockable[page] and (uses + [used]).has(page),
+    page => is_lockable[page] and uses.has(page),
   )
 }

@@ -22,7 +22,7 @@ pub spec fn hold_on(tick: Tick, strip: [Frozen<Column>], trace: Trace, settings:
     and evicts_only_when_due(before, column, trace.accesses_at(tick), settings)
     and ages_in_order(before, column.pages, is_pass_due, trace.accesses_at(tick), settings)
     and keeps_recent(column.pages, trace.pages_before(tick + 1))
-    and keeps_locks(column.pages, trace.is_locked, trace.pages_before(tick + 1))
+    and keeps_locks(column.pages, trace.is_lockable, trace.pages_before(tick + 1))
 }
 
 // The harm that reclaim mustn't do: it takes no page while memory is plentiful, and none at all if
@@ -32,9 +32,14 @@ pub spec fn spares_pages(pages: [Page], free: Int, settings: Settings) -> Bool {
   not is_plentiful or every page in pages { page is not :evicted }
 }
 
+// Whether a page is in memory. The code has its own test, so that a slip there breaks a claim.
+pub spec fn is_resident(page: Page?) -> Bool { page is some(:evictable(_) | :locked) }
+
+pub spec fn resident_count(pages: [Page]) -> Int { pages.count(page => is_resident(page)) }
+
 // Resident pages plus free pages equal the zone's size, and at least `min` are free.
 pub spec fn is_balanced(column: Column, settings: Settings) -> Bool {
-  column.pages.count(page => page is :resident(_) | :locked) + column.free == settings.size
+  resident_count(column.pages) + column.free == settings.size
     and column.free - column.reclaimed >= settings.min
 }
 
@@ -49,11 +54,11 @@ pub spec fn stays_awake(column: Column, settings: Settings) -> Bool {
 pub spec fn obeys_watermarks(was_awake: Bool, column: Column, settings: Settings) -> Bool {
   found_free = column.free - column.reclaimed
   must_work = was_awake or found_free < settings.low
-  unlocked = settings.size - found_free - column.pages.count(page => page is :locked)
+  evictable = settings.size - found_free - column.pages.count(page => page is :locked)
   column.kswapd_ran == must_work
     and column.reclaimed
       == if must_work {
-        min(min(settings.batch, settings.high - found_free), unlocked)
+        min(min(settings.batch, settings.high - found_free), evictable)
       } else {
         0
       }
@@ -62,7 +67,7 @@ pub spec fn obeys_watermarks(was_awake: Bool, column: Column, settings: Settings
 
 // Whether a page would be in memory after a tick's accesses, if nothing were evicted.
 pub spec fn is_wanted(before: [Page], accesses: [Access], page: Int) -> Bool {
-  before.get(page) is some(:resident(_) | :locked) or any access in accesses { access.page == page }
+  is_resident(before.get(page)) or any access in accesses { access.page == page }
 }
 
 pub spec fn wanted_count(before: [Page], accesses: [Access]) -> Int {
@@ -72,7 +77,7 @@ pub spec fn wanted_count(before: [Page], accesses: [Access]) -> Int {
 // The pages that were in memory at some point in a tick, and aren't at its end.
 pub spec fn lost_count(before: [Page], after: [Page], accesses: [Access]) -> Int {
   range_list(0, before.size).count(page => {
-    is_wanted(before, accesses, page) and after.get(page) is not some(:resident(_) | :locked)
+    is_wanted(before, accesses, page) and not is_resident(after.get(page))
   })
 }
 
@@ -101,7 +106,7 @@ pub spec fn generation_due(
 ) -> Int? {
   if any access in accesses { access.page == page } { return 0 }
   if before.get(page) is some(:locked) { return 0 }
-  some(:resident(was)) = before.get(page) else return none
+  some(:evictable(was)) = before.get(page) else return none
   if is_pass_due { min(was + 1, settings.generations - 1) } else { Int(was) }
 }
 
@@ -116,10 +121,10 @@ pub spec fn ages_in_order(
   after.size == before.size and every page in 0..after.size {
     if generation_due(before, page, is_pass_due, accesses, settings) is some(due) {
       match after[page] {
-        :resident(now) => now == due
+        :evictable(now) => now == due
         :locked => due == 0
         :evicted => every other in after {
-          if other is :resident(kept) { kept <= due }
+          if other is :evictable(kept) { kept <= due }
         }
         :untouched => false
       }
@@ -129,22 +134,22 @@ pub spec fn ages_in_order(
   }
 }
 
-// Eviction takes the unlocked page that has been idle longest. `uses` has the page of each access
-// so far, in order, and every unlocked resident page comes after the last use of every evicted one.
+// Eviction takes the evictable page that has been idle longest. `uses` has the page of each access
+// so far, in order, and every evictable page comes after the last use of every evicted one.
 pub spec fn keeps_recent(pages: [Page], uses: [Int]) -> Bool {
   every at, used in uses {
     every kept in 0..pages.size {
-      if pages.get(used) is some(:evicted) and pages[kept] is :resident(_) {
+      if pages.get(used) is some(:evicted) and pages[kept] is :evictable(_) {
         any later in at + 1..uses.size { uses[later] == kept }
       }
     }
   }
 }
 
-// A locked page is in memory just when it has been used, so it's never evicted. No other is locked.
-pub spec fn keeps_locks(pages: [Page], is_locked: [Bool], uses: [Int]) -> Bool {
-  is_locked.size == pages.size and every page in 0..pages.size {
-    if is_locked[page] {
+// A lockable page is locked just when it has been used, so it's never evicted. No other is locked.
+pub spec fn keeps_locks(pages: [Page], is_lockable: [Bool], uses: [Int]) -> Bool {
+  is_lockable.size == pages.size and every page in 0..pages.size {
+    if is_lockable[page] {
       if uses.has(page) { pages[page] is :locked } else { pages[page] is :untouched }
     } else {
       pages[page] is not :locked
@@ -152,7 +157,7 @@ pub spec fn keeps_locks(pages: [Page], is_locked: [Bool], uses: [Int]) -> Bool {
   }
 }
 
-// The locked pages that these uses bring into memory.
-pub spec fn held_count(is_locked: [Bool], uses: [Int]) -> Int {
-  range_list(0, is_locked.size).count(page => is_locked[page] and uses.has(page))
+// The pages that are locked after these uses.
+pub spec fn locked_count(is_lockable: [Bool], uses: [Int]) -> Int {
+  range_list(0, is_lockable.size).count(page => is_lockable[page] and uses.has(page))
 }

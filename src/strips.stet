@@ -34,14 +34,14 @@ pub fn plain_replay(trace: Trace, settings: Settings, ticks: TickCount) -> Strip
   // Once a locked page has been accessed, it's in memory on every tick.
   claim every access in trace.accesses {
     every tick in access.tick..ticks {
-      if trace.is_locked[access.page] { result[tick].pages[access.page] is :locked }
+      if trace.is_lockable[access.page] { result[tick].pages[access.page] is :locked }
     }
   }
 
   claim terminates
   claim never panics  // `same as` says nothing of the calls on which this function panics.
 
-  var zone = Zone.new(settings, trace.is_locked), strip = Strip()
+  var zone = Zone.new(settings, trace.is_lockable), strip = Strip()
   for tick in 0..ticks {
     invariant zone.is_kswapd_awake
       == (tick > 0 and rules.stays_awake(strip[tick - 1].value, settings))
@@ -53,7 +53,7 @@ pub fn plain_replay(trace: Trace, settings: Settings, ticks: TickCount) -> Strip
       }
 
     invariant zone.table.uses == trace.pages_before(tick)
-      and zone.table.is_locked == trace.is_locked
+      and zone.table.is_lockable == trace.is_lockable
     invariant every done in 0..tick { rules.hold_on(done, strip, trace, settings) }
 
     proof traces.pages_through(trace, tick)
@@ -71,13 +71,13 @@ pub fn replay(trace: Trace, settings: Settings, ticks: TickCount) -> Strip {
   claim same as plain_replay
   claim result.size == ticks
 
-  var zone = Zone.new(settings, trace.is_locked), strip = Strip(), tick = 0
+  var zone = Zone.new(settings, trace.is_lockable), strip = Strip(), tick = 0
   while tick < ticks {
     invariant 0 <= tick <= ticks and strip.size == tick
     invariant identical(zone, plain_replay.after(tick).zone)
     invariant identical(strip, plain_replay.after(tick).strip)
     invariant zone.table.uses == trace.pages_before(tick)
-      and zone.table.is_locked == trace.is_locked
+      and zone.table.is_lockable == trace.is_lockable
 
     end = idle_until(trace, zone, tick, ticks)
     if end > tick {

@@ -71,7 +71,7 @@ test "a replay of a large zone matches the model" {
 test "an idle run lasts until an access, an aging pass that matters, or the end" {
   trace = traces.parse("0 1\n500 1")
   settings = Settings { size: 4, min: 0, low: 1, high: 2, batch: 1, age_every: 10, generations: 2 }
-  var zone = Zone.new(settings, trace.is_locked)
+  var zone = Zone.new(settings, trace.is_lockable)
   expect idle_until(trace, zone, 0, 900) == 0
   _ = zone.step(0, trace.accesses_at(0))
   expect idle_until(trace, zone, 1, 900) == 10
@@ -85,7 +85,7 @@ test "an idle run lasts until an access, an aging pass that matters, or the end"
 test "ticks are idle while kswapd is awake with only locked pages left" {
   trace = traces.parse("0 1 2 3 4\n500 4", [Lock { first: 1, last: 2 }])
   settings = Settings { size: 4, min: 0, low: 1, high: 3, batch: 1, age_every: 10, generations: 2 }
-  var zone = Zone.new(settings, trace.is_locked)
+  var zone = Zone.new(settings, trace.is_lockable)
   _ = zone.step(0, trace.accesses_at(0))
   expect idle_until(trace, zone, 1, 900) == 1
   _ = zone.step(1, [])

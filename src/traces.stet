@@ -23,9 +23,9 @@ spec fn is_in(locks: [Lock], number: PageNumber) -> Bool {
 pub type Trace {
   pub readonly accesses: List<Access>,
   pub readonly page_count: Size,
-  pub readonly is_locked: List<Bool>,  // For each page.
+  pub readonly is_lockable: List<Bool>,  // Whether --lock names each page.
 }
-  claim @is_locked.size == @page_count
+  claim @is_lockable.size == @page_count
   claim every access in @accesses { 0 <= access.page < @page_count }
   claim every i in 0..@accesses.size {
     every j in i..@accesses.size { @accesses[i].tick <= @accesses[j].tick }
@@ -34,7 +34,7 @@ pub type Trace {
 // The accesses may come in any order. Those of one tick keep theirs.
 pub fn Trace.new(take written: List<WrittenAccess>, locks: [Lock] = []) -> Trace {
   // Locks on pages that aren't accessed lock nothing.
-  claim result.is_locked.has(true) == any access in old written { is_in(locks, access.page) }
+  claim result.is_lockable.has(true) == any access in old written { is_in(locks, access.page) }
 
   written.sort_by_int(access => access.tick)
   var numbers = written.map(access => access.page)
@@ -50,39 +50,39 @@ pub fn Trace.new(take written: List<WrittenAccess>, locks: [Lock] = []) -> Trace
     any access in old written { access.page == number }
   }
 
-  Trace { accesses, page_count: numbers.size, is_locked: mark_locked(numbers, locks) }
+  Trace { accesses, page_count: numbers.size, is_lockable: mark_lockable(numbers, locks) }
 }
 
 // Whether each of these pages is in any lock. No page is marked twice, however the locks overlap.
-fn mark_locked(numbers: [PageNumber], locks: [Lock]) -> List<Bool> {
+fn mark_lockable(numbers: [PageNumber], locks: [Lock]) -> List<Bool> {
   proved require numbers.is_sorted()
   claim result.size == numbers.size
   claim every at, number in numbers { result[at] == is_in(locks, number) }
 
-  var is_locked = List.filled(numbers.size, false), at = 0
+  var is_lockable = List.filled(numbers.size, false), at = 0
   in_order = locks.sorted_by(lock => lock.first)
   for done, lock in in_order {
-    invariant every i, number in numbers { is_locked[i] == is_in(in_order[..done], number) }
+    invariant every i, number in numbers { is_lockable[i] == is_in(in_order[..done], number) }
 
     // No page that has been passed is still to be marked.
     invariant every i in 0..at {
-      is_locked[i] or every later in done..in_order.size { numbers[i] < in_order[later].first }
+      is_lockable[i] or every later in done..in_order.size { numbers[i] < in_order[later].first }
     }
 
     at = max(at, numbers.partition_point(number => number < lock.first))
     while at < numbers.size and numbers[at] <= lock.last {
-      invariant 0 <= at <= numbers.size and is_locked.size == numbers.size
+      invariant 0 <= at <= numbers.size and is_lockable.size == numbers.size
       invariant every i, number in numbers {
-        is_locked[i]
+        is_lockable[i]
           == (is_in(in_order[..done], number) or (i < at and lock.first <= number <= lock.last))
       }
 
-      is_locked[at] = true
+      is_lockable[at] = true
       at += 1
     }
   }
 
-  is_locked
+  is_lockable
 }
 
 // The number of ticks up to and including the last access.

@@ -95,12 +95,12 @@ test "a lock is one page or a range, with its numbers written as in a trace" {
 
 test "locks go by the numbers in the text, and ignore pages that it never names" {
   locks = [Lock { first: 900, last: u64.max_value() }, Lock { first: 0, last: 7 }]
-  expect parse("0 900 7 8 899", locks).is_locked == [true, false, false, true]
+  expect parse("0 900 7 8 899", locks).is_lockable == [true, false, false, true]
 }
 
-test "a page is locked just when some lock has it, in any order" (ends: List<(u8, Few)>) {
+test "a page is lockable just when some lock has it, in any order" (ends: List<(u8, Few)>) {
   numbers = List.filled_by(40, at => u64(at * 3))
   locks = ends.map(((first, more)) => Lock { first, last: u64(first) + u64(more * more) })
-  expect Trace.new(numbers.map(page => WrittenAccess { tick: 0, page }), locks).is_locked
+  expect Trace.new(numbers.map(page => WrittenAccess { tick: 0, page }), locks).is_lockable
     == numbers.map(page => locks.any(lock => lock.first <= page <= lock.last))
 }

@@ -47,13 +47,13 @@ pub type Zone {
   claim if @is_kswapd_awake { @free < @settings.high }
   claim if @is_kswapd_awake { @table.pages.size > @settings.size - @settings.low }
   claim rules.spares_pages(@table.pages, @free, @settings)
-  claim room.uses_fit(@table.is_locked, @table.uses, @settings)
+  claim room.uses_fit(@table.is_lockable, @table.uses, @settings)
   claim @table.oldest == @settings.generations - 1
 
-pub fn Zone.new(settings: Settings, is_locked: [Bool]) -> Zone {
+pub fn Zone.new(settings: Settings, is_lockable: [Bool]) -> Zone {
   Zone {
     settings,
-    table: PageTable.new(is_locked, u8(settings.generations - 1)),
+    table: PageTable.new(is_lockable, u8(settings.generations - 1)),
     free: settings.size,
   }
 }
@@ -91,7 +91,7 @@ pub fn Zone.step(edit self, tick: Tick, accesses: [Access]) -> Column {
   // run time. If it were a `proved require`, the prover couldn't follow the loop in
   // `strips.plain_replay`, and so couldn't show that skipping idle ticks changes nothing.
   require room.first_without_room(self, accesses) is none
-  claim @table.is_locked == old @table.is_locked
+  claim @table.is_lockable == old @table.is_lockable
   claim @settings == old @settings and result.pages == @table.pages
   claim rules.is_balanced(result, @settings) and result.free == @free
   claim rules.obeys_watermarks(old @is_kswapd_awake, result, @settings)
@@ -130,7 +130,7 @@ pub fn Zone.column(self, activity: Activity) -> Column {
 pub fn Zone.advance(edit self, accesses: [Access]) -> Activity {
   require every access in accesses { 0 <= access.page < @table.pages.size }
   proved require room.accesses_fit(self, accesses)
-  claim @table.is_locked == old @table.is_locked
+  claim @table.is_lockable == old @table.is_lockable
   claim @settings == old @settings
   claim rules.is_balanced(@column(result), @settings)
   claim rules.obeys_watermarks(old @is_kswapd_awake, @column(result), @settings)
@@ -152,7 +152,7 @@ pub fn Zone.advance(edit self, accesses: [Access]) -> Activity {
   spec usable = @settings.size - @settings.min
   for at, access in accesses {
     invariant @table.uses == old @table.uses + accesses[..at].map(each => each.page)
-    invariant @table.is_locked == old @table.is_locked
+    invariant @table.is_lockable == old @table.is_lockable
     invariant rules.ages_in_order(old @table.pages, @table.pages, false, accesses[..at], @settings)
 
     // Until the first stall, every page that's wanted is resident. After it, `usable` of them are.
@@ -161,13 +161,13 @@ pub fn Zone.advance(edit self, accesses: [Access]) -> Activity {
     invariant (stalls > 0) == (rules.wanted_count(old @table.pages, accesses[..at]) > usable)
     invariant stalls >= rules.wanted_count(old @table.pages, accesses[..at]) - usable
     invariant stalls > 0 or every page in 0..@table.pages.size {
-      (@table.pages[page] is :resident(_) | :locked)
+      rules.is_resident(@table.pages[page])
         == rules.is_wanted(old @table.pages, accesses[..at], page)
     }
 
     proof rules.wanted_after(old @table.pages, accesses, at)
     proof room.has_room_at(old self, accesses, at)
-    if @table.pages[access.page] is :untouched | :evicted { faults += 1 }
+    if not @table.pages[access.page].is_resident() { faults += 1 }
     if @table.pages[access.page] is :evicted { refaults += 1 }
     if @access(access.page) { stalls += 1 }
   }
@@ -191,8 +191,8 @@ fn Zone.access(edit self, page: Size) -> Bool {
   }
 
   proof rules.locked_or_not(@table.pages)
-  proof room.room_after(@table.is_locked, @table.uses, page, @settings)
-  is_fault = @table.pages[page] is :untouched | :evicted
+  proof room.room_after(@table.is_lockable, @table.uses, page, @settings)
+  is_fault = not @table.pages[page].is_resident()
   must_stall = is_fault and @free == @settings.min
   if must_stall { _ = @table.evict_oldest() } else if is_fault { @free -= 1 }
 

@@ -1,9 +1,9 @@
 const small = Settings { size: 8, min: 1, low: 3, high: 6, batch: 1, age_every: 2, generations: 3 }
 
 // Runs a tick for each list of pages.
-fn run(settings: Settings, ticks: [List<Int>], locked: [Int] = []) -> List<Column> {
-  is_locked = List.filled_by(10, page => locked.has(page))
-  var zone = Zone.new(settings, is_locked), columns = List<Column>()
+fn run(settings: Settings, ticks: [List<Int>], lockable: [Int] = []) -> List<Column> {
+  is_lockable = List.filled_by(10, page => lockable.has(page))
+  var zone = Zone.new(settings, is_lockable), columns = List<Column>()
   for tick, pages in ticks {
     columns.push(zone.step(tick, pages.map(page => Access { tick, page })))
   }
@@ -25,21 +25,21 @@ test "kswapd stops at high in the middle of a batch" {
 test "a fault at min evicts a page itself, and a hit doesn't" {
   column = run(small, [[0, 1, 2, 3, 4, 5, 6, 0, 7, 8]])[0]
   expect (column.stalls, column.reclaimed, column.free) == (2, 1, 2)
-  expect column.pages[..5] == [:resident(0), :evicted, :evicted, :evicted, :resident(0)]
+  expect column.pages[..5] == [:evictable(0), :evicted, :evicted, :evicted, :evictable(0)]
 }
 
 test "a page that's evicted and faulted back in on one tick stalls twice, and one page is lost" {
   settings = Settings { ..small, size: 3, low: 1, high: 2 }
   column = run(settings, [[0, 1], [2, 0]])[1]
   expect (column.stalls, column.reclaimed, column.free) == (2, 0, 1)
-  expect column.pages[..3] == [:resident(0), :evicted, :resident(0)]
+  expect column.pages[..3] == [:evictable(0), :evicted, :evictable(0)]
 }
 
 test "a page that's accessed on an aging tick ends it youngest" {
   columns = run(small, [[0, 1], [], [1], [], [], [], []])
   expect columns.map(column => column.pages[0])
-    == [0, 0, 1, 1, 2, 2, 2].map(generation => Page.resident(u8(generation)))
-  expect columns[2].pages[1] == :resident(0)
+    == [0, 0, 1, 1, 2, 2, 2].map(generation => Page.evictable(u8(generation)))
+  expect columns[2].pages[1] == :evictable(0)
 }
 
 test "a zone of one page can be emptied on every tick" {
@@ -62,9 +62,9 @@ test "a tick's activity counts its faults, and names the pages that kswapd evict
 }
 
 test "kswapd and a stalled fault both pass over a locked page" {
-  column = run(small, [[0, 1, 2, 3, 4, 5, 6, 7]], locked: [0, 2])[0]
+  column = run(small, [[0, 1, 2, 3, 4, 5, 6, 7]], lockable: [0, 2])[0]
   expect (column.stalls, column.reclaimed, column.free) == (1, 1, 2)
-  expect column.pages[..5] == [:locked, :evicted, :locked, :evicted, :resident(0)]
+  expect column.pages[..5] == [:locked, :evicted, :locked, :evicted, :evictable(0)]
 }
 
 test "kswapd stays awake if locked pages keep it from high, and evicts whatever else comes" {
@@ -75,7 +75,7 @@ test "kswapd stays awake if locked pages keep it from high, and evicts whatever 
 }
 
 test "kswapd wakes below low even if every page is locked" {
-  columns = run(small, [[0, 1, 2, 3, 4], [5], []], locked: [0, 1, 2, 3, 4, 5])
+  columns = run(small, [[0, 1, 2, 3, 4], [5], []], lockable: [0, 1, 2, 3, 4, 5])
   expect columns.map(column => column.kswapd_ran) == [false, true, true]
   expect columns.all(column => column.reclaimed == 0)
 }
