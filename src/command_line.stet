@@ -1,8 +1,8 @@
 // The options, and the settings and locks that they stand for.
 import cli
+import ./locking { Lock }
 import ./outputs { Clash, Destination }
 import ./picture { Factor }
-import ./traces { Lock }
 import ./zones { GenerationCount, Positive, Settings }
 
 // Replays a page-access trace through a memory zone, and draws each page's age on each tick.
@@ -121,25 +121,20 @@ pub fn sets_from(options: Options) -> List<Settings> {
 }
 
 pub fn locks_from(options: Options) -> List<Lock> {
-  claim succeeds == every value in options.lock { traces.parse_lock(value) is not none }
+  claim succeeds == every value in options.lock { locking.parse(value) returns _ }
   claim if succeeds {
     result.size == options.lock.size
-      and every at, value in options.lock { traces.parse_lock(value) == result[at] }
+      and every at, value in options.lock { locking.parse(value) == result[at] }
   }
 
   var locks = List<Lock>()
   for value in options.lock {
-    lock = traces.parse_lock(value) else fail BadOption { message: lock_message(value) }
+    lock = locking.parse(value) catch problem {
+      fail BadOption { message: "--lock {value} {problem.message}" }
+    }
+
     locks.push(lock)
   }
 
   locks
-}
-
-fn lock_message(value: Str) -> LogLine {
-  if value.split('-').any(traces.is_too_large) {
-    "--lock {value} goes past the last page, 0xffffffffffffffff"
-  } else {
-    "--lock {value} must be a page, or FIRST-LAST with FIRST <= LAST"
-  }
 }

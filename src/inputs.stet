@@ -1,6 +1,8 @@
 // Reads the trace from its file or from standard input.
 import io
-import ./traces { Lock, Trace }
+import ./locking { Lock }
+import ./parser
+import ./traces { Trace }
 
 // Where the trace is kept. A pipe, a terminal or any other stream could be fed from any file.
 pub type Source = file(io.Stat) | stream
@@ -29,7 +31,7 @@ fn open(path: Path?) -> (io.Reader, Source) {
 
 // This takes the input, so that its bytes are freed before the replay.
 pub fn Input.into_trace(take self, locks: [Lock]) -> Trace {
-  trace = traces.parse(@bytes.utf8_lossy(), locks)
+  trace = parser.parse(@bytes.utf8_lossy(), locks)
   if trace.accesses.is_empty() { fail NoAccesses {} }
   trace
 }

@@ -8,13 +8,15 @@ import file_changes
 import io
 import ./command_line { Options }
 import ./inputs
+import ./locking { Lock }
 import ./outputs { Destination }
+import ./parser
 import ./picture { Factor, Layout }
 import ./printing
 import ./room
 import ./saving
 import ./strips { Replay, TickCount }
-import ./traces { Lock, Trace }
+import ./traces { Trace }
 import ./zones { Settings }
 
 // The picture that a run is to draw.
@@ -25,7 +27,7 @@ type NotSaved { error: io.Error }
 // The steps are in the order in which mistakes are reported, and none writes until all have passed.
 fn run(options: Options) {
   // The picture and the report are of the trace that was read, as the options ask.
-  claim before traces.parse(_, locked) { are_the_locks(options, locked) }
+  claim before parser.parse(_, locked) { are_the_locks(options, locked) }
   claim before picture.draw(drawn, _, _) { are_the_replays(options, drawn) }
   claim before picture.draw(_, drawn_in, _) { is_the_layout(options, drawn_in) }
   claim before printing.print_report(reported, reported_with, count) {
@@ -104,7 +106,7 @@ fn main() -> u8 {
       command_line.BadOption(bad) => refuse(bad.message)
       io.Error(error) => complain(2, "{error}")
       outputs.Clash(clash) => refuse(clash.message)
-      traces.InvalidLine(line) => complain(1, "line {line.line_number}: {line.problem.message}")
+      parser.InvalidLine(line) => complain(1, "line {line.line_number}: {line.problem.message}")
       inputs.NoAccesses(_) => complain(1, "the trace has no accesses")
       picture.TooLarge(size) => refuse(size.message())
       room.NoRoom(failure) => refuse(failure.message())

@@ -6,8 +6,8 @@ import server/scenarios {
 import sim
 import tasks
 import unix { SignalKind }
+import ./locking { Lock }
 import ./model
-import ./traces { Lock }
 
 const sample = "0 1 2 3\n3 1\n"
 const small_picture = "P6\n1 1\n255\nabc"
@@ -46,7 +46,7 @@ test "each option sets its own part of the zone" with scenarios {
   settings = Settings { size: 9, min: 1, low: 2, high: 7, batch: 4, age_every: 5, generations: 6 }
   layout = Layout.of(40, 16, 1, 1)
   var expected = List<u8>()
-  replays = strips.replay_each(traces.parse(text), [settings], 40)
+  replays = strips.replay_each(parser.parse(text), [settings], 40)
   picture.draw(replays, layout, piece => expected.extend(piece))
   with_tool(() => {
     options = "--size 9 --min 1 --low 2 --high 7 --batch 4 --age-every 5 --generations 6"
@@ -1036,7 +1036,7 @@ test "--help gives README.md's defaults" with scenarios {
 
 test "with no options, the example is drawn by README.md's defaults" with scenarios {
   text = example.utf8_lossy()
-  accesses = model.as_written(traces.parse(text))
+  accesses = model.as_written(parser.parse(text))
   with_tool(() => {
     file = saved_by("-", text)
     model.expect_picture(file, accesses, documented_settings(), 400, documented("--scale"))
@@ -1050,7 +1050,7 @@ fn burst_lengths(strip: strips.Strip) -> List<Int> {
 }
 
 test "as README.md says, wider watermarks give sooner and longer bursts, and fewer stalls" {
-  trace = traces.parse(example.utf8_lossy())
+  trace = parser.parse(example.utf8_lossy())
   usual = strips.replay(trace, documented_settings(), 400)
   wide = strips.replay(trace, Settings { ..documented_settings(), low: 24, high: 48 }, 400)
   first_wake = usual.find_where(column => column.reclaimed > 0) else panic("kswapd never woke")
@@ -1081,7 +1081,7 @@ test "README.md's locks give what it says on the example" with scenarios {
     locks = [Lock { first: 0, last: 11 }]
     model.expect_picture(
       file,
-      model.as_written(traces.parse(text)),
+      model.as_written(parser.parse(text)),
       documented_settings(),
       400,
       1,

@@ -2,9 +2,11 @@
 import random
 import sim
 import ./aging { Page }
+import ./locking { Lock }
+import ./page_numbers { PageNumber }
 import ./palette { PageColors, Pixel }
 import ./reports { Burst, Report }
-import ./traces { Lock, PageNumber, Trace, WrittenAccess }
+import ./traces { Trace, WrittenAccess }
 import ./zones { Column, Settings }
 
 // A slow, obvious zone that's written from the rules, and shares no code with the real one.

@@ -1,4 +1,5 @@
 import sim
+import ./parser
 import ./zones { Settings }
 
 const settings = Settings {
@@ -25,7 +26,7 @@ table letter_for(color: u32) -> Str {
 
 // Draws a trace's first 6 ticks, checks the header, and returns the rows with a letter a pixel.
 fn sketch(text: Str, scale: Factor, header: Str, sets: List<Settings> = [settings]) -> List<Text> {
-  trace = traces.parse(text)
+  trace = parser.parse(text)
   layout = Layout.of(6, trace.page_count, scale, Factor(sets.size))
   var file = List<u8>()
   draw(strips.replay_each(trace, sets, 6), layout, piece => file.extend(piece))

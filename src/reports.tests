@@ -1,7 +1,9 @@
 import random
 import sim
+import ./locking { Lock }
 import ./model { any_accesses, any_settings }
-import ./traces { Lock, WrittenAccess }
+import ./parser
+import ./traces { WrittenAccess }
 
 const small = Settings { size: 6, min: 1, low: 2, high: 4, batch: 2, age_every: 8, generations: 8 }
 
@@ -28,7 +30,7 @@ test "a report with locked pages matches the model" (bursts: u8) {
 }
 
 test "a report matches the model for every small set of watermarks, wherever it ends" {
-  trace = traces.parse("0 0 1 2\n1 3 0\n2 4 5 6 7 4\n3 1\n10 2 3\n11 0 7 6\n14 5")
+  trace = parser.parse("0 0 1 2\n1 3 0\n2 4 5 6 7 4\n3 1\n10 2 3\n11 0 7 6\n14 5")
   locks = each<List<Lock>>([], [Lock { first: 0, last: 0 }], [Lock { first: 1, last: 3 }])
   model.for_small_settings(settings => {
     for ticks in 1..=22 {
@@ -54,7 +56,7 @@ test "a report on a large zone matches the model" {
 }
 
 test "a burst that's short of high after the last tick is unfinished" {
-  trace = traces.parse("0 1 2 3\n4 4 5\n9 1")
+  trace = parser.parse("0 1 2 3\n4 4 5\n9 1")
   expect replay(trace, small, 5).bursts
     == [Burst { first: 4, last: 4, free: 1, reclaimed: 2, is_unfinished: true }]
   expect replay(trace, small, 6).bursts
@@ -62,13 +64,13 @@ test "a burst that's short of high after the last tick is unfinished" {
 }
 
 test "a page only counts as returned if it's accessed within the ticks" {
-  trace = traces.parse("0 1 2 3\n4 4 5\n9 1")
+  trace = parser.parse("0 1 2 3\n4 4 5\n9 1")
   expect replay(trace, small, 9).bursts[0].returned == 0
   expect replay(trace, small, 10).bursts[0].returned == 1
 }
 
 test "a burst can start on the very last tick that a trace may have" {
-  report = replay(traces.parse("2147483646 1 2 3 4 5"), small, 2_147_483_647)
+  report = replay(parser.parse("2147483646 1 2 3 4 5"), small, 2_147_483_647)
   expect report.text(7, small)
     == "set 7: min 1, low 2, high 4\n"
       + "burst 2147483646-2147483646: free 1, reclaimed 2, returned 0, stalls 0, unfinished\n"
@@ -76,7 +78,7 @@ test "a burst can start on the very last tick that a trace may have" {
 }
 
 test "a burst that locked pages keep from high lasts to the end, and its idle ticks are skipped" {
-  trace = traces.parse("0 1 2 3\n4 4 5\n1000000000 4 1", [Lock { first: 1, last: 3 }])
+  trace = parser.parse("0 1 2 3\n4 4 5\n1000000000 4 1", [Lock { first: 1, last: 3 }])
   expect replay(trace, small, 2_147_483_647).bursts == [
     Burst {
       first: 4,

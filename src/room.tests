@@ -1,11 +1,12 @@
 import sim
+import ./locking { Lock }
 import ./model
-import ./traces { Lock }
+import ./parser
 
 // Three pages fit above min.
 const small = Settings { size: 4, min: 1, low: 2, high: 4, batch: 2, age_every: 8, generations: 8 }
 
-fn with_locks(text: Str) -> Trace { traces.parse(text, [Lock { first: 10, last: 19 }]) }
+fn with_locks(text: Str) -> Trace { parser.parse(text, [Lock { first: 10, last: 19 }]) }
 
 test "room runs out when a page, locked or not, needs a place that locked pages hold" {
   trace = with_locks("0 10 11 10\n2 12\n5 {each(1, 13)}\n7 2")

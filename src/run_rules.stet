@@ -6,7 +6,7 @@ spec fn is_as_asked(options: Options, trace: Trace, sets: [Settings], ticks: Int
   last command_line.sets_from(given) returned chosen
     and identical(given, options)
     and sets == chosen
-    and last traces.parse(_, _) returned parsed
+    and last parser.parse(_, _) returned parsed
     and identical(parsed, trace)
     and ticks == (options.ticks else trace.length())
 }
@@ -29,7 +29,7 @@ spec fn is_the_layout(options: Options, layout: Layout) -> Bool {
     and identical(layout, laid_out)
     and scale == options.scale
     and strip_count == 1 + options.vs.size
-    and last traces.parse(_, _) returned parsed
+    and last parser.parse(_, _) returned parsed
     and rows == parsed.page_count
 }
 
@@ -38,7 +38,7 @@ spec fn is_over_limit(trace: Trace, ticks: Int, scale: Int, strip_count: Int) ->
 }
 
 spec fn asks_for_too_many_pixels(options: Options) -> Bool {
-  any traces.parse(_, _) returned trace {
+  any parser.parse(_, _) returned trace {
     ticks = options.ticks else trace.length()
     options.out is not none
       and not trace.accesses.is_empty()
@@ -47,7 +47,7 @@ spec fn asks_for_too_many_pixels(options: Options) -> Bool {
 }
 
 spec fn has_a_set_without_room(options: Options) -> Bool {
-  any traces.parse(_, _) returned trace {
+  any parser.parse(_, _) returned trace {
     last command_line.sets_from(_) returned sets
       and not room.all_have_room(trace, sets, options.ticks else trace.length())
   }

@@ -1,7 +1,9 @@
 import random
 import sim
-import ./traces { Lock, WrittenAccess }
+import ./locking { Lock }
 import ./model { any_accesses, any_settings }
+import ./parser
+import ./traces { WrittenAccess }
 
 // If the locks leave no room on some tick, this compares the ticks before it.
 fn expect_same_as_model(
@@ -29,7 +31,7 @@ test "a replay with locked pages matches the model" (bursts: u8) {
 }
 
 test "a replay matches the model for every small set of watermarks" {
-  trace = traces.parse("0 0 1 2\n1 3 0\n2 4 5 6 7\n3 1\n20 2 3\n21 0 7 6\n24 5")
+  trace = parser.parse("0 0 1 2\n1 3 0\n2 4 5 6 7\n3 1\n20 2 3\n21 0 7 6\n24 5")
   locks = each<List<Lock>>([], [Lock { first: 0, last: 0 }], [Lock { first: 1, last: 3 }])
   model.for_small_settings(
     settings => expect_same_as_model(model.as_written(trace), settings, 40, locks)
@@ -69,7 +71,7 @@ test "a replay of a large zone matches the model" {
 
 // A replay that never skipped would give the right strip too, so this checks that it does skip.
 test "an idle run lasts until an access, an aging pass that matters, or the end" {
-  trace = traces.parse("0 1\n500 1")
+  trace = parser.parse("0 1\n500 1")
   settings = Settings { size: 4, min: 0, low: 1, high: 2, batch: 1, age_every: 10, generations: 2 }
   var zone = Zone.new(settings, trace.is_lockable)
   expect idle_until(trace, zone, 0, 900) == 0
@@ -83,7 +85,7 @@ test "an idle run lasts until an access, an aging pass that matters, or the end"
 }
 
 test "ticks are idle while kswapd is awake with only locked pages left" {
-  trace = traces.parse("0 1 2 3 4\n500 4", [Lock { first: 1, last: 2 }])
+  trace = parser.parse("0 1 2 3 4\n500 4", [Lock { first: 1, last: 2 }])
   settings = Settings { size: 4, min: 0, low: 1, high: 3, batch: 1, age_every: 10, generations: 2 }
   var zone = Zone.new(settings, trace.is_lockable)
   _ = zone.step(0, trace.accesses_at(0))
