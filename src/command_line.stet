@@ -2,7 +2,8 @@
 import cli
 import ./locking { Lock }
 import ./outputs { Clash, Destination }
-import ./picture { Factor }
+import ./picture { Scale }
+import ./traces { RunLength }
 import ./zones { GenerationCount, Positive, Settings }
 
 // Replays a page-access trace through a memory zone, and draws each page's age on each tick.
@@ -19,8 +20,8 @@ pub data Options {
   batch: Positive = 2,               // the most pages that kswapd evicts in a tick
   age_every: Positive = 8,           // ticks from one aging pass to the next
   generations: GenerationCount = 8,  // generations that a page ages through
-  ticks: Factor?,                    // ticks to replay, if not up to the trace's last
-  scale: Factor = 1,                 // pixels to a tick and to a page
+  ticks: RunLength?,                 // ticks to replay, if not up to the trace's last
+  scale: Scale = 1,                  // pixels to a tick and to a page
 }
 
 Options is cli.Cli {

@@ -11,12 +11,12 @@ import ./inputs
 import ./locking { Lock }
 import ./outputs { Destination }
 import ./parser
-import ./picture { Factor, Layout }
+import ./picture { Layout, Scale, StripCount }
 import ./printing
 import ./room
 import ./saving
-import ./strips { Replay, TickCount }
-import ./traces { Trace }
+import ./strips { Replay }
+import ./traces { RunLength, Trace }
 import ./zones { Settings }
 
 // The picture that a run is to draw.
@@ -87,10 +87,10 @@ fn Drawing.new(
   out: Destination,
   trace: Trace,
   sets: [Settings],
-  ticks: Factor,
-  scale: Factor,
+  ticks: RunLength,
+  scale: Scale,
 ) -> Drawing {
-  strip_count = Factor.of(sets.size) else panic("no command line holds billions of options")
+  strip_count = StripCount.of(sets.size) else panic("no command line holds billions of options")
   Drawing { out, layout: Layout.of(ticks, trace.page_count, scale, strip_count) }
 }
 

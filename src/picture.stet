@@ -1,7 +1,7 @@
 // Draws strips, one above another, as a binary PPM.
 import ./palette { PageColors, Pixel }
 import ./strips { Replay, Strip }
-import ./traces
+import ./traces { RunLength }
 import ./zones { Column }
 
 // The heights, in cells, of the two bands that are above the pages.
@@ -17,11 +17,17 @@ const piece_pixels = 16_384
 // The most pixels that a picture may have, with the bands and after scaling.
 const max_pixels = 250_000_000
 
-// A number of ticks or strips to draw, or a scale. None is larger than the longest trace's length.
-pub type Factor = Int where 1 <= it <= traces.max_ticks
+// The pixels along each side of a cell.
+pub type Scale = Int where 1 <= it <= 2_147_483_647
+
+// This is limited so that the height of any picture, even one that's refused, fits in an i128.
+pub type StripCount = Int where 1 <= it <= 2_147_483_647
+
+// Rows of cells that are drawn alike. kswapd's band has the most.
+type RowCount = Int where 1 <= it <= kswapd_rows
 
 // A cell is one page on one tick, and is `scale` pixels square.
-pub type Layout { page_count: Size, scale: Factor, width: Side, height: Side }
+pub type Layout { page_count: Size, scale: Scale, width: Side, height: Side }
 
 type Side = Int where 1 <= it <= max_pixels
 
@@ -39,7 +45,12 @@ pub spec fn height_of(page_count: Int, scale: Int, strip_count: Int) -> Int {
   (strip_count * (6 + page_count) + (strip_count - 1) * 2) * scale
 }
 
-pub fn Layout.of(ticks: Factor, page_count: Size, scale: Factor, strip_count: Factor) -> Layout {
+pub fn Layout.of(
+  ticks: RunLength,
+  page_count: Size,
+  scale: Scale,
+  strip_count: StripCount,
+) -> Layout {
   claim if ticks * scale * height_of(page_count, scale, strip_count) > 250_000_000 {
     fails TooLarge { width: ticks * scale, height: height_of(page_count, scale, strip_count) }
   } else {
@@ -91,8 +102,8 @@ fn draw_strip<E>(replay: Replay, layout: Layout, add: fn([u8]) fails E) {
 // drawn, and the others repeat it.
 fn draw_rows<E>(
   strip: Strip,
-  scale: Factor,
-  count: Factor,
+  scale: Scale,
+  count: RowCount,
   add: fn([u8]) fails E,
   pixel_in: fn(Column) -> Pixel,
 ) {

@@ -25,9 +25,9 @@ table letter_for(color: u32) -> Str {
 }
 
 // Draws a trace's first 6 ticks, checks the header, and returns the rows with a letter a pixel.
-fn sketch(text: Str, scale: Factor, header: Str, sets: List<Settings> = [settings]) -> List<Text> {
+fn sketch(text: Str, scale: Scale, header: Str, sets: List<Settings> = [settings]) -> List<Text> {
   trace = parser.parse(text)
-  layout = Layout.of(6, trace.page_count, scale, Factor(sets.size))
+  layout = Layout.of(6, trace.page_count, scale, StripCount(sets.size))
   var file = List<u8>()
   draw(strips.replay_each(trace, sets, 6), layout, piece => file.extend(piece))
   pixels = file.strip_prefix(header) else panic("the header is wrong")

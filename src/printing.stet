@@ -2,8 +2,7 @@
 import io
 import ./reports
 import ./room
-import ./strips { TickCount }
-import ./traces { Trace }
+import ./traces { TickCount, Trace }
 import ./zones { Settings }
 
 pub data NotPrinted { error: io.Error }

@@ -4,8 +4,8 @@ part report_lemmas
 import ./aging { Page }
 import ./room
 import ./rules
-import ./strips { TickCount }
-import ./traces { Access, Tick, Trace }
+import ./strips
+import ./traces { Access, Tick, TickCount, Trace }
 import ./zones { Activity, Column, Settings, Zone }
 
 // The ticks from the one on which kswapd wakes to the one on which it reaches `high`.

@@ -3,8 +3,7 @@
 part room_lemmas
 
 import ./rules
-import ./strips { TickCount }
-import ./traces { Access, Tick, Trace }
+import ./traces { Access, Tick, TickCount, Trace }
 import ./zones { Settings, Zone }
 
 // Each use's page fits above `min`, together with the pages that are locked by then.

@@ -2,13 +2,11 @@
 import ./aging { Page }
 import ./room
 import ./rules
-import ./traces { Tick, Trace }
+import ./traces { Tick, TickCount, Trace }
 import ./zones { Column, Settings, Zone }
 
 // A column for each tick. The ticks of an idle run share one.
 pub type Strip = List<Frozen<Column>>
-
-pub type TickCount = Int where 0 <= it <= traces.max_ticks
 
 // A strip, and the settings that gave it.
 pub data Replay { settings: Settings, strip: Strip }

@@ -8,6 +8,10 @@ import ./page_numbers { PageNumber }
 pub const max_ticks = 2_147_483_647
 
 pub type Tick = Int where 0 <= it < max_ticks
+pub type TickCount = Int where 0 <= it <= max_ticks
+
+// The ticks that a run replays, for a picture or a report.
+pub type RunLength = Int where 1 <= it <= max_ticks
 
 pub data WrittenAccess { tick: Tick, page: PageNumber }
 
