@@ -99,7 +99,7 @@ fn refuse(message: LogLine) -> u8 { cli.report(cli.invalid("heatstrip", message)
 
 fn complain(code: u8, message: LogLine) -> u8 { io.report(code, "heatstrip: {message}") }
 
-fn main() -> u8 {
+pub fn main() -> u8 {
   run(cli.read<Options>("heatstrip")) catch e {
     return match e {
       cli.Error(error) => cli.report(error)

@@ -6,25 +6,13 @@ import server/scenarios {
 import sim
 import tasks
 import unix { SignalKind }
+import ./harness {
+  expect_report, file_names, line_with, lock_options_for, no_room, not_a_ppm, options_for,
+  pixels_of, refusal, sample, saved_at, saved_by, small_picture, timestamps, too_large,
+  vs_options_for, with_tool,
+}
 import ./locking { Lock }
 import ./model
-
-const sample = "0 1 2 3\n3 1\n"
-const small_picture = "P6\n1 1\n255\nabc"
-
-fn with_tool(scene: fn()) {
-  scenarios.run(main, autostart: false, files: [("in", sample)], scene)
-}
-
-fn refusal(exit_code: u8, message: Str) -> CommandResult {
-  CommandResult { exit_code, stderr: "heatstrip: {message}\n" }
-}
-
-// Runs the command, and returns the picture that it saved.
-fn saved_by(arguments: Str, input: Str = "") -> List<u8> {
-  expect run_command("{arguments} -o out", input: input) == CommandResult {}
-  read_file_bytes("out") else panic("nothing was saved")
-}
 
 test "a trace is read from a file or from standard input" with scenarios {
   with_tool(() => {
@@ -54,36 +42,16 @@ test "each option sets its own part of the zone" with scenarios {
   })
 }
 
-fn options_for(settings: Settings) -> Text {
-  Settings { size, min, low, high, batch, age_every, generations } = settings
-  "--size {size} --min {min} --low {low} --high {high} --batch {batch}"
-    + " --age-every {age_every} --generations {generations}"
-}
-
 test "every pixel of the saved picture matches the model" (bursts: u8) with scenarios {
   accesses = model.any_accesses(1 + bursts % 12)
   settings = model.any_settings()
   ticks = 1 + Sim.below(60)
   scale = 1 + Sim.below(3)
-  text = accesses.map(access => "{access.tick} {access.page}\n").join("")
+  text = model.as_text(accesses)
   with_tool(() => {
     file = saved_by("- {options_for(settings)} --ticks {ticks} --scale {scale}", text)
     model.expect_picture(file, accesses, settings, ticks, scale)
   })
-}
-
-fn vs_options_for(sets: [Settings]) -> Text {
-  sets.map(set => " --vs {set.min},{set.low},{set.high}").join("")
-}
-
-// A PPM's pixels, without its header.
-fn pixels_of(file: [u8]) -> [u8] {
-  var rest = file
-  for _ in 0..3 {
-    rest = rest.cut('\n').1 else panic("the header has three lines")
-  }
-
-  rest
 }
 
 test "each set's strip is the picture that its watermarks give alone" (bursts: u8) with scenarios {
@@ -91,7 +59,7 @@ test "each set's strip is the picture that its watermarks give alone" (bursts: u
   sets = model.any_sets()
   ticks = 1 + Sim.below(60)
   scale = 1 + Sim.below(3)
-  text = accesses.map(access => "{access.tick} {access.page}\n").join("")
+  text = model.as_text(accesses)
   with_tool(() => {
     shared = "- --ticks {ticks} --scale {scale}"
     alone = sets.map(set => copy pixels_of(saved_by("{shared} {options_for(set)}", text)))
@@ -122,7 +90,7 @@ table Mistake | arguments: Str               | message: Str {
   min         | "--min 9"                    | "--min 9 is above --low 8"
   low         | "--low 21"                   | "--low 21 is above --high 20"
   high        | "--size 19"                  | "--high 20 is above --size 19"
-  no_room     | "--size 4 --low 4 --high 4"  | "--min 4 leaves no page to use"
+  min_is_size | "--size 4 --low 4 --high 4"  | "--min 4 leaves no page to use"
   huge_zone   | "--size 9223372036854775807" | "--size must be at least 0, and not too large"
   no_batch    | "--batch 0"                  | "--batch must be at least 1"
   generations | "--generations 1"            | "--generations must be 2 to 64"
@@ -171,19 +139,6 @@ test "a --vs that breaks the rule for watermarks is refused, with its value" wit
   })
 }
 
-fn too_large(size: Str) -> CommandResult {
-  refusal(
-    2,
-    "the picture would be {size} pixels, and the limit is 250000000 in all:"
-      + " lower --ticks or --scale (see --help)",
-  )
-}
-
-// A line of a trace that accesses this many pages.
-fn line_with(tick: Int, page_count: Int) -> Text {
-  "{tick}" + List.filled_by(page_count, page => " {page}").join("") + "\n"
-}
-
 // This --out can't be saved, so that a run that isn't refused doesn't go on to fill the disk.
 test "a trace whose ticks are a clock's milliseconds is refused" with scenarios {
   with_tool(() => {
@@ -217,8 +172,6 @@ test "a picture is refused from the first tick that takes it over the limit" (pa
     }
   })
 }
-
-const timestamps = "0 1\n1700000000 1\n"
 
 table Oversize | input: Text              | options: Str                            | size: Str {
   seconds      | timestamps               | ""                                      | "1700000001 by 7"
@@ -263,8 +216,7 @@ test "any other mistake is reported before a picture's size" with scenarios {
     write_file("far", timestamps)
     expect run_command("far --min 9 -o out") == refusal(2, "--min 9 is above --low 8 (see --help)")
     expect run_command("far -o far") == refusal(2, "--out is the trace (see --help)")
-    expect run_command("- -o far", input: timestamps)
-      == refusal(2, "--out isn't a PPM, and may be the trace (see --help)")
+    expect run_command("- -o far", input: timestamps) == not_a_ppm()
     expect run_command("- -o out", input: "{timestamps}5 oops\n")
       == refusal(1, "line 3: expected a page number, such as 42 or 0x2a")
     expect run_command("- --ticks 2000000000 -o out", input: "# empty")
@@ -294,7 +246,7 @@ test "a trace that's piped in isn't replaced by its picture" with scenarios {
   with_tool(() => {
     result = run_command("- -o in", input: sample)
     expect read_file("in") == sample
-    expect result == refusal(2, "--out isn't a PPM, and may be the trace (see --help)")
+    expect result == not_a_ppm()
   })
 }
 
@@ -307,7 +259,7 @@ test "a trace that tee records at --out isn't replaced by its picture" with scen
     write_file("x", "0 1 2 3\n")
     process.close_input()
     expect process.wait_for_exit(1s) == 2 and read_file("x") == "0 1 2 3\n"
-    expect process.stderr() == "heatstrip: --out isn't a PPM, and may be the trace (see --help)\n"
+    expect process.stderr() == not_a_ppm().stderr
   })
 }
 
@@ -359,7 +311,7 @@ test "however a piped trace arrives, it's read to its end, and --out is judged a
       expect read_file("out") == holding.contents
     }
 
-    expect main_host().edit_disk(disk => disk.files.keys().sorted()) == ["in", "out"]
+    expect file_names() == ["in", "out"]
   })
 }
 
@@ -382,9 +334,9 @@ test "a file that's put at --out while a piped trace's picture is unfinished is 
 
     if operation == 40 { expect was_finished is none }  // So no operation was left out.
     if was_finished == false {
-      expect result == refusal(2, "--out isn't a PPM, and may be the trace (see --help)")
+      expect result == not_a_ppm()
       expect read_file("out") == "notes"
-      expect main_host().edit_disk(disk => disk.files.keys().sorted()) == ["in", "out"]
+      expect file_names() == ["in", "out"]
     }
   })
 }
@@ -433,8 +385,7 @@ test "a PPM is P6 or P3 and three numbers, each after white space or comments" w
 test "notes that begin with P6 aren't taken for a PPM" with scenarios {
   with_tool(() => {
     write_file("notes.txt", "P6 lab notes\n")
-    expect run_command("- --report -o notes.txt", input: "0 1 2 3\n4 4 5\n9 1\n")
-      == refusal(2, "--out isn't a PPM, and may be the trace (see --help)")
+    expect run_command("- --report -o notes.txt", input: "0 1 2 3\n4 4 5\n9 1\n") == not_a_ppm()
     expect read_file("notes.txt") == "P6 lab notes\n"
   })
 }
@@ -444,14 +395,15 @@ test "a piped trace's picture replaces a plain PPM" with scenarios {
     write_file("old.ppm", "P3\n# one black pixel\n1 1\n255\n0 0 0\n")
     expect_report(
       "- --size 6 --min 1 --low 2 --high 4 --report -o old.ppm",
-      "0 1 2 3\n4 4 5\n9 1\n",
       """
         set 1: min 1, low 2, high 4
         burst 4-5: free 1, reclaimed 3, returned 1, stalls 0
         total: accesses 6, faults 6, refaults 1, stalls 0, bursts 1, reclaimed 3, resident 3
         """,
+      input: "0 1 2 3\n4 4 5\n9 1\n",
     )
 
+    write_file("t", "0 1 2 3\n4 4 5\n9 1\n")
     expect read_file_bytes("old.ppm") == saved_by("t --size 6 --min 1 --low 2 --high 4")
   })
 }
@@ -480,7 +432,8 @@ test "an --out that the user may not look at is a picture that can't be saved" w
 }
 
 test "whichever call to the disk fails, the exit code says which file it was" with scenarios {
-  scenarios.run(main, autostart: false, files: [("in", sample), ("out", small_picture)], () => {
+  with_tool(() => {
+    write_file("out", small_picture)
     trace = each("in", "-")
     var codes = Set<Int>()
     for passing in 0..40 {
@@ -525,7 +478,7 @@ test "whenever a signal comes, it ends the run and leaves only a whole picture" 
       _ = tasks.sleep(1ms * delay)
       process.signal(signal)
       code = process.wait_for_exit(1s)
-      names = main_host().edit_disk(disk => disk.files.keys().sorted())
+      names = file_names()
       expect names == ["in", "out"] and process.stderr() == ""
       if code == 0 {
         expect read_file_bytes("out") == later
@@ -553,31 +506,25 @@ test "two runs that save to one file at once leave one of their pictures" with s
   })
 }
 
-// Runs the command on a trace, which is in the file t and on standard input, and checks its report.
-fn expect_report(arguments: Str, trace: Str, report: Str) {
-  write_file("t", trace)
-  expect run_command(arguments, input: trace) == CommandResult { stdout: "{report}\n" }
-}
-
 test "a report alone gives a heading, the bursts and the total" with scenarios {
   with_tool(() => {
     expect_report(
       "- --report --size 6 --min 1 --low 2 --high 4",
-      "0 1 2 3\n4 4 5\n9 1\n",
       """
         set 1: min 1, low 2, high 4
         burst 4-5: free 1, reclaimed 3, returned 1, stalls 0
         total: accesses 6, faults 6, refaults 1, stalls 0, bursts 1, reclaimed 3, resident 3
         """,
+      input: "0 1 2 3\n4 4 5\n9 1\n",
     )
   })
 }
 
 test "a report has each set in order, and comes with the picture" with scenarios {
   with_tool(() => {
+    write_file("t", "0 1 2 3 4\n2 5 6\n6 1 4 3\n")
     expect_report(
-      "t --report -o a.ppm --size 6 --min 1 --low 2 --high 3 --ticks 10" + " --vs 1,1,1 --vs 0,4,5",
-      "0 1 2 3 4\n2 5 6\n6 1 4 3\n",
+      "t --report -o a.ppm --size 6 --min 1 --low 2 --high 3 --ticks 10 --vs 1,1,1 --vs 0,4,5",
       """
         set 1: min 1, low 2, high 3
         burst 2-2: free 1, reclaimed 2, returned 1, stalls 1
@@ -602,9 +549,9 @@ test "a report has each set in order, and comes with the picture" with scenarios
 test "waking on the next tick starts a new burst, and later accesses count for nothing"
     with scenarios {
   with_tool(() => {
+    write_file("t", "0 1 2 3\n1 4 5\n2 1 6 7 8\n3 2\n")
     expect_report(
       "t --report --size 4 --min 0 --low 2 --high 3 --ticks 3",
-      "0 1 2 3\n1 4 5\n2 1 6 7 8\n3 2\n",
       """
         set 1: min 0, low 2, high 3
         burst 0-0: free 1, reclaimed 2, returned 1, stalls 0
@@ -618,9 +565,9 @@ test "waking on the next tick starts a new burst, and later accesses count for n
 
 test "a page that a burst evicts twice can return twice" with scenarios {
   with_tool(() => {
+    write_file("t", "0 1 2\n1 1\n2 2\n3 1\n4 3 4 5 3\n")
     expect_report(
       "t --report --size 3 --min 1 --low 2 --high 3 --batch 1 --ticks 6",
-      "0 1 2\n1 1\n2 2\n3 1\n4 3 4 5 3\n",
       """
         set 1: min 1, low 2, high 3
         burst 0-5: free 1, reclaimed 6, returned 3, stalls 3
@@ -632,9 +579,9 @@ test "a page that a burst evicts twice can return twice" with scenarios {
 
 test "a report alone has no pixel limit, and skips idle ticks" with scenarios {
   with_tool(() => {
+    write_file("t", "0 1 2 3\n1700000000 4 5\n2147483646 1\n")
     expect_report(
       "t --report --size 6 --min 1 --low 2 --high 4 --vs 1,3,3",
-      "0 1 2 3\n1700000000 4 5\n2147483646 1\n",
       """
         set 1: min 1, low 2, high 4
         burst 1700000000-1700000001: free 1, reclaimed 3, returned 1, stalls 0
@@ -654,7 +601,7 @@ test "each set's numbers are the model's for it alone, with or without a picture
   accesses = model.any_accesses(1 + bursts % 12)
   sets = model.any_sets()
   ticks = 1 + Sim.below(60)
-  text = accesses.map(access => "{access.tick} {access.page}\n").join("")
+  text = model.as_text(accesses)
   expected =
     List.filled_by(sets.size, at => model.report(accesses, sets[at], ticks).text(at + 1, sets[at]))
   with_tool(() => {
@@ -734,9 +681,9 @@ test "no report is printed after a signal, even if it comes as the save ends" wi
 
 test "a locked page's row is green, and kswapd takes the others" with scenarios {
   with_tool(() => {
+    write_file("t", "0 1 2 3\n4 4 5\n9 1\n")
     expect_report(
       "t --lock 1 --size 6 --min 1 --low 2 --high 4 --report -o a.ppm",
-      "0 1 2 3\n4 4 5\n9 1\n",
       """
         set 1: min 1, low 2, high 4
         burst 4-5: free 1, reclaimed 3, returned 0, stalls 0
@@ -744,7 +691,7 @@ test "a locked page's row is green, and kswapd takes the others" with scenarios 
         """,
     )
 
-    file = read_file_bytes("a.ppm") else panic("nothing was saved")
+    file = saved_at("a.ppm")
     expect file.starts_with("P6\n10 11\n")
     rows = pixels_of(file).chunks(10 * 3).list()
     expect rows[6].chunks(3).all(pixel => pixel == [63, 185, 80])
@@ -756,9 +703,9 @@ test "a locked page's row is green, and kswapd takes the others" with scenarios 
 
 test "a stalled fault passes over a locked page" with scenarios {
   with_tool(() => {
+    write_file("t", "0 1 2 3 4 1 2\n")
     expect_report(
       "t --lock 1 --size 4 --min 1 --low 1 --high 1 --report",
-      "0 1 2 3 4 1 2\n",
       """
         set 1: min 1, low 1, high 1
         total: accesses 6, faults 5, refaults 1, stalls 2, bursts 0, reclaimed 0, resident 3
@@ -769,9 +716,9 @@ test "a stalled fault passes over a locked page" with scenarios {
 
 test "locks may overlap, and apply to every set" with scenarios {
   with_tool(() => {
+    write_file("t", "0 15 16 17 18 19\n1 20 21 22 23\n8 15 16 17 18 19\n")
     expect_report(
       "t --lock 0x10-0x11 --lock 17-18 --size 10 --min 1 --low 2 --high 4 --vs 2,3,5 --report",
-      "0 15 16 17 18 19\n1 20 21 22 23\n8 15 16 17 18 19\n",
       """
         set 1: min 1, low 2, high 4
         burst 1-2: free 1, reclaimed 3, returned 2, stalls 0
@@ -787,9 +734,9 @@ test "locks may overlap, and apply to every set" with scenarios {
 
 test "a lock on pages that the trace never names is ignored" with scenarios {
   with_tool(() => {
+    write_file("t", "0 1 2 3\n4 4 5\n9 1\n")
     expect_report(
       "t --lock 0 --lock 6-0xffffffffff --size 6 --min 1 --low 2 --high 4 --report",
-      "0 1 2 3\n4 4 5\n9 1\n",
       """
         set 1: min 1, low 2, high 4
         burst 4-5: free 1, reclaimed 3, returned 1, stalls 0
@@ -801,9 +748,9 @@ test "a lock on pages that the trace never names is ignored" with scenarios {
 
 test "a locked page outlasts a billion idle ticks" with scenarios {
   with_tool(() => {
+    write_file("t", "0 1 2 3 4\n3 5\n1000000000 6 7 8\n2000000000 5\n")
     expect_report(
       "t --lock 5-5 --size 6 --min 1 --low 2 --high 4 --report",
-      "0 1 2 3 4\n3 5\n1000000000 6 7 8\n2000000000 5\n",
       """
         set 1: min 1, low 2, high 4
         burst 3-4: free 1, reclaimed 3, returned 0, stalls 0
@@ -828,14 +775,6 @@ test "a bad --lock is refused with its value, before the trace is read" with sce
   })
 }
 
-fn no_room(set: Int, tick: Int) -> CommandResult {
-  refusal(
-    2,
-    "--lock leaves set {set} no page to evict on tick {tick}:"
-      + " lock fewer pages or raise --size (see --help)",
-  )
-}
-
 test "a fault with only locked pages to evict is refused, and nothing is written" with scenarios {
   with_tool(() => {
     write_file("t", "0 1 2 3\n4 4 5\n9 1\n")
@@ -852,9 +791,9 @@ test "a fault with only locked pages to evict is refused, and nothing is written
 
 test "locks that only keep kswapd from high give a burst that's unfinished" with scenarios {
   with_tool(() => {
+    write_file("t", "0 1 2 3\n4 4 5\n2000000000 1\n")
     expect_report(
       "t --lock 1-5 --size 6 --min 1 --low 2 --high 4 --report",
-      "0 1 2 3\n4 4 5\n2000000000 1\n",
       """
         set 1: min 1, low 2, high 4
         burst 4-2000000000: free 1, reclaimed 0, returned 0, stalls 0, unfinished
@@ -864,17 +803,13 @@ test "locks that only keep kswapd from high give a burst that's unfinished" with
   })
 }
 
-fn lock_options_for(locks: [Lock]) -> Text {
-  locks.map(lock => " --lock {lock.first}-0x{lock.last.hex(1)}").join("")
-}
-
 test "with locks, each set's strip and numbers are the model's, or the run is refused" (bursts: u8)
     with scenarios {
   accesses = model.any_accesses(1 + bursts % 12)
   sets = model.any_sets()
   locks = model.any_locks()
   ticks = 1 + Sim.below(60)
-  text = accesses.map(access => "{access.tick} {access.page}\n").join("")
+  text = model.as_text(accesses)
   with_tool(() => {
     shared = "- --ticks {ticks}{lock_options_for(locks)}"
     result = run_command(
@@ -918,16 +853,16 @@ test "locking no page that the trace names changes nothing" (bursts: u8) with sc
 
 test "kernel addresses are pages, and their rows go by their true values" with scenarios {
   with_tool(() => {
+    write_file("t", "0 0xffff888000001000\n1 0X2A 42\n2 18446744073709551615 0xffffffffffffffff\n")
     expect_report(
       "t --report -o a.ppm",
-      "0 0xffff888000001000\n1 0X2A 42\n2 18446744073709551615 0xffffffffffffffff\n",
       """
         set 1: min 4, low 8, high 20
         total: accesses 5, faults 3, refaults 0, stalls 0, bursts 0, reclaimed 0, resident 3
         """,
     )
 
-    file = read_file_bytes("a.ppm") else panic("nothing was saved")
+    file = saved_at("a.ppm")
     expect file.starts_with("P6\n3 9\n")
     rows = pixels_of(file).chunks(3 * 3).list()
     expect rows[6..].map(row => row.chunks(3).list().count(pixel => pixel == [0x2b, 0x2b, 0x2b]))
@@ -938,10 +873,13 @@ test "kernel addresses are pages, and their rows go by their true values" with s
 test "a lock may cross 2^63, or take every page" with scenarios {
   zone = "--size 6 --min 1 --low 2 --high 4 --report"
   with_tool(() => {
-    expect_report(
-      "t --lock 0x7fffffffffffffff-0X8000000000000000 {zone}",
+    write_file(
+      "t",
       "0 0x7ffffffffffffffe 0x7fffffffffffffff 0x8000000000000000 0x8000000000000001 7\n"
         + "5 0x7fffffffffffffff 9223372036854775808 0x8000000000000001\n",
+    )
+    expect_report(
+      "t --lock 0x7fffffffffffffff-0X8000000000000000 {zone}",
       """
         set 1: min 1, low 2, high 4
         burst 0-1: free 1, reclaimed 3, returned 1, stalls 0
@@ -949,9 +887,9 @@ test "a lock may cross 2^63, or take every page" with scenarios {
         """,
     )
 
+    write_file("t", "0 1 2 0xffff888000001000\n4 4 5\n9 1\n")
     expect_report(
       "t --lock 0-0xffffffffffffffff {zone}",
-      "0 1 2 0xffff888000001000\n4 4 5\n9 1\n",
       """
         set 1: min 1, low 2, high 4
         burst 4-9: free 1, reclaimed 0, returned 0, stalls 0, unfinished
@@ -989,7 +927,7 @@ test "renumbering the pages and the locks in order changes no pixel and no numbe
     " --lock {first}-{model.in_any_notation(numbers[Int(lock.last)])}"
   })
 
-  text = accesses.map(access => "{access.tick} {access.page}\n").join("")
+  text = model.as_text(accesses)
   arguments = "- --report {options_for(sets[0])}{vs_options_for(sets[1..])}"
   with_tool(() => {
     plain = run_command("{arguments}{lock_options_for(locks)} -o plain", input: text)
@@ -1077,7 +1015,7 @@ test "README.md's locks give what it says on the example" with scenarios {
     expect total.contains("refaults 144") and readme.contains("ends with:\n\n    {total}\n")
 
     // The example's first 12 rows are its pages 0 to 11.
-    file = read_file_bytes("out") else panic("nothing was saved")
+    file = saved_at("out")
     locks = [Lock { first: 0, last: 11 }]
     model.expect_picture(
       file,
@@ -1097,12 +1035,12 @@ test "a piped trace in any order and style replaces an empty file, and is report
     write_file("empty.ppm", "")
     expect_report(
       "- --size 6 --min 1 --low 2 --high 4 --report -o empty.ppm",
-      "# out of order\r\n6 2 1\r2\t4 # and not 9\n\n  0 3 1 0x2\r\n02 5 3\n",
       """
         set 1: min 1, low 2, high 4
         burst 2-3: free 1, reclaimed 3, returned 2, stalls 0
         total: accesses 8, faults 7, refaults 2, stalls 0, bursts 1, reclaimed 3, resident 4
         """,
+      input: "# out of order\r\n6 2 1\r2\t4 # and not 9\n\n  0 3 1 0x2\r\n02 5 3\n",
     )
 
     expect read_file_bytes("empty.ppm")?.strip_prefix("P6\n7 11\n255\n")?.size == 7 * 11 * 3
@@ -1111,28 +1049,34 @@ test "a piped trace in any order and style replaces an empty file, and is report
 
 test "a report with no other option is of the default zone" with scenarios {
   with_tool(() => {
-    expect_report("t --report", line_with(0, 62) + "20 0 61\n", """
-      set 1: min 4, low 8, high 20
-      burst 0-7: free 4, reclaimed 16, returned 0, stalls 2
-      total: accesses 64, faults 63, refaults 1, stalls 2, bursts 1, reclaimed 16, resident 45
-      """)
+    write_file("t", line_with(0, 62) + "20 0 61\n")
+    expect_report(
+      "t --report",
+      """
+        set 1: min 4, low 8, high 20
+        burst 0-7: free 4, reclaimed 16, returned 0, stalls 2
+        total: accesses 64, faults 63, refaults 1, stalls 2, bursts 1, reclaimed 16, resident 45
+        """,
+    )
   })
 }
 
 test "a set that runs out of room on the last tick is fine if --ticks ends first" with scenarios {
-  text = "0 1 2 3\n3 7\n10 7 4\n1234 5\n"
   zone = "t --lock 1-4 --size 6 --min 1 --low 2 --high 4 --vs 2,2,2"
   with_tool(() => {
-    write_file("t", text)
+    write_file("t", "0 1 2 3\n3 7\n10 7 4\n1234 5\n")
     expect run_command("{zone} --report") == no_room(2, 1234)
-    expect_report("{zone} --ticks 1234 --report", text, """
-      set 1: min 1, low 2, high 4
-      burst 10-1233: free 1, reclaimed 1, returned 0, stalls 0, unfinished
-      total: accesses 6, faults 5, refaults 0, stalls 0, bursts 1, reclaimed 1, resident 4
+    expect_report(
+      "{zone} --ticks 1234 --report",
+      """
+        set 1: min 1, low 2, high 4
+        burst 10-1233: free 1, reclaimed 1, returned 0, stalls 0, unfinished
+        total: accesses 6, faults 5, refaults 0, stalls 0, bursts 1, reclaimed 1, resident 4
 
-      set 2: min 2, low 2, high 2
-      total: accesses 6, faults 5, refaults 0, stalls 1, bursts 0, reclaimed 0, resident 4
-      """)
+        set 2: min 2, low 2, high 2
+        total: accesses 6, faults 5, refaults 0, stalls 1, bursts 0, reclaimed 0, resident 4
+        """,
+    )
 
     expect run_command("{zone} --scale 100 -o a.ppm") == too_large("123500 by 2600")
     expect read_file_bytes("a.ppm") is none

@@ -298,7 +298,27 @@ pub fn any_accesses(bursts: Int) -> List<WrittenAccess> {
   accesses
 }
 
-// Locks on a few of those pages or on many, which may overlap or name others.
+// Two bursts that each overfill a zone of 600 pages, in no order. In the pause between them, kswapd
+// sleeps and the pages grow old.
+pub fn busy_accesses() -> List<WrittenAccess> {
+  var accesses = List<WrittenAccess>(), rng = random.new(1)
+  for tick in List.filled_by(60, at => if at < 30 { at } else { at + 100 }) {
+    count = if tick % 10 == 9 { 400 } else { 20 }
+    for _ in 0..count {
+      accesses.push(WrittenAccess { tick, page: u64(rng.below(900) << 40) })
+    }
+  }
+
+  rng.shuffle(edit accesses)
+  accesses
+}
+
+// A trace's text, with a line for each access.
+pub fn as_text(accesses: [WrittenAccess]) -> Text {
+  accesses.map(access => "{access.tick} {access.page}\n").join("")
+}
+
+// Locks on a few of `any_accesses`' pages or on many, which may overlap or name others.
 pub fn any_locks() -> List<Lock> {
   var locks = List<Lock>()
   for _ in 0..=Sim.below(3) {

@@ -1,4 +1,3 @@
-import random
 import sim
 import ./locking { Lock }
 import ./model { any_accesses, any_settings }
@@ -41,15 +40,7 @@ test "a report matches the model for every small set of watermarks, wherever it 
 
 test "a report on a large zone matches the model" {
   settings = Settings { ..small, size: 600, min: 20, low: 90, high: 300, batch: each(7, 130) }
-  var accesses = List<WrittenAccess>(), rng = random.new(1)
-  for tick in List.filled_by(60, at => if at < 30 { at } else { at + 100 }) {
-    count = if tick % 10 == 9 { 400 } else { 20 }
-    for _ in 0..count {
-      accesses.push(WrittenAccess { tick, page: u64(rng.below(900) << 40) })
-    }
-  }
-
-  rng.shuffle(edit accesses)
+  accesses = model.busy_accesses()
   expect_same_as_model(accesses, settings, 170)
   bursts = replay(Trace.new(accesses), settings, 170).bursts
   expect bursts.size > 1 and bursts.any(burst => burst.stalls > 0 and burst.returned > 0)

@@ -1,4 +1,3 @@
-import random
 import sim
 import ./locking { Lock }
 import ./model { any_accesses, any_settings }
@@ -50,16 +49,7 @@ test "a replay of a large zone matches the model" {
     generations: 64,
   }
 
-  // Each burst overfills the zone. In the pause between them, kswapd sleeps and the pages grow old.
-  var accesses = List<WrittenAccess>(), rng = random.new(1)
-  for tick in List.filled_by(60, at => if at < 30 { at } else { at + 100 }) {
-    count = if tick % 10 == 9 { 400 } else { 20 }
-    for _ in 0..count {
-      accesses.push(WrittenAccess { tick, page: u64(rng.below(900) << 40) })
-    }
-  }
-
-  rng.shuffle(edit accesses)
+  accesses = model.busy_accesses()
   expect_same_as_model(accesses, settings, 170)
 
   // The comparison has to take in stalls, whole batches, and sleep after a burst.
