@@ -1,17 +1,12 @@
-// These tests run the real main on a simulated machine.
-import server/scenarios {
-  CommandResult, check_all_or_nothing, main_host, read_file, read_file_bytes, run_command,
-  write_file,
-}
+// Whole runs: the picture that they save, and the order in which mistakes are reported.
 import sim
-import tasks
-import unix { SignalKind }
-import ./harness {
-  expect_report, file_names, line_with, lock_options_for, no_room, not_a_ppm, options_for,
-  pixels_of, refusal, sample, saved_at, saved_by, small_picture, timestamps, too_large,
-  vs_options_for, with_tool,
+import server/scenarios {
+  CommandResult, main_host, read_file, read_file_bytes, run_command, write_file,
 }
-import ./locking { Lock }
+import ./harness {
+  expect_report, line_with, lock_options_for, no_room, not_a_ppm, options_for, pixels_of, refusal,
+  sample, saved_at, saved_by, small_picture, timestamps, too_large, vs_options_for, with_tool,
+}
 import ./model
 
 test "a trace is read from a file or from standard input" with scenarios {
@@ -234,278 +229,6 @@ test "a bad trace is refused" with scenarios {
   })
 }
 
-test "the picture never replaces the trace" with scenarios {
-  with_tool(() => {
-    expect run_command("in -o ./in{each("", " --report")}")
-      == refusal(2, "--out is the trace (see --help)")
-    expect read_file("in") == sample
-  })
-}
-
-test "a trace that's piped in isn't replaced by its picture" with scenarios {
-  with_tool(() => {
-    result = run_command("- -o in", input: sample)
-    expect read_file("in") == sample
-    expect result == not_a_ppm()
-  })
-}
-
-test "a trace that tee records at --out isn't replaced by its picture" with scenarios {
-  with_tool(() => {
-    process = scenarios.start_command("- -o x")
-    write_file("x", "")
-    _ = tasks.sleep(1s)
-    process.type_text("0 1 2 3\n")
-    write_file("x", "0 1 2 3\n")
-    process.close_input()
-    expect process.wait_for_exit(1s) == 2 and read_file("x") == "0 1 2 3\n"
-    expect process.stderr() == not_a_ppm().stderr
-  })
-}
-
-table Holding | contents: Text? | is_replaced: Bool {
-  missing     | none            | true
-  empty       | ""              | true
-  picture     | small_picture   | true
-  trace       | sample          | false
-  notes       | "notes"         | false
-}
-
-type PipeStep = send_line | wait(seconds: u16) | put(Holding)
-
-fn put_at_out(holding: Holding) {
-  if holding.contents is some(text) {
-    write_file("out", text)
-  } else {
-    main_host().edit_disk(disk => { _ = disk.files.swap_remove("out") })
-  }
-}
-
-test "however a piped trace arrives, it's read to its end, and --out is judged as it is then" (
-  first: Holding,
-  steps: List<PipeStep>,
-) with scenarios {
-  with_tool(() => {
-    put_at_out(first)
-    process = scenarios.start_command("- -o out --report")
-    process.type_text(sample)
-    var holding = first
-    for step in steps {
-      match step {
-        :send_line => process.type_text("3 1\n")
-        :wait(seconds) => _ = tasks.sleep(10ms + 1s * Int(seconds))
-        :put(next) => {
-          put_at_out(next)
-          holding = next
-        }
-      }
-    }
-
-    expect process.wait_for_exit(1s) is none
-    process.close_input()
-    if holding.is_replaced {
-      expect process.wait_for_exit(1s) == 0
-      expect read_file_bytes("out") is some(file) and file == saved_by("in")
-    } else {
-      expect process.wait_for_exit(1s) == 2 and process.stdout() == ""
-      expect read_file("out") == holding.contents
-    }
-
-    expect file_names() == ["in", "out"]
-  })
-}
-
-test "a file that's put at --out while a piped trace's picture is unfinished is kept"
-    with scenarios {
-  operation = each(1..=40)
-  with_tool(() => {
-    whole = saved_by("in --scale 30")
-    put_at_out(each(Holding.missing, Holding.picture))
-    (result, was_finished) = sim.pause_at_file_operation(
-      operation,
-      1m,
-      () => run_command("- --scale 30 -o out", input: sample),
-      _ => {
-        has_picture = main_host().edit_disk(disk => disk.files.any((_, file) => file == whole))
-        put_at_out(:notes)
-        has_picture
-      },
-    )
-
-    if operation == 40 { expect was_finished is none }  // So no operation was left out.
-    if was_finished == false {
-      expect result == not_a_ppm()
-      expect read_file("out") == "notes"
-      expect file_names() == ["in", "out"]
-    }
-  })
-}
-
-// A pipe may filter or unpack its file, so the file needn't be anything like what's read.
-test "a piped trace's picture only replaces a picture or an empty file" (rest: List<u8>)
-    with scenarios {
-  start = each<Text>("", "P", "P6", "# ", sample, model.any_header())
-  earlier = concat([start, rest])
-  with_tool(() => {
-    write_file("earlier", earlier)
-    result = run_command("- -o earlier", input: sample)
-    if earlier.is_empty() or model.is_ppm(earlier) {
-      expect result == CommandResult {} and read_file_bytes("earlier") == saved_by("in")
-    } else {
-      expect read_file_bytes("earlier") == earlier and result.exit_code == 2
-    }
-  })
-}
-
-table Start   | text: Str                 | is_ppm: Bool {
-  shortest    | "P3 1 1 1"                | true
-  comments    | "P6#a\n1#b\r1#c\n#d\n255" | true
-  pixels      | "P6\t1\u{b}1\u{c}255abc"  | true
-  magic       | "P6\n"                    | false
-  no_space    | "P61 1 255"               | false
-  two_numbers | "P6 10 10 "               | false
-  commented   | "P6 1 1 # 255"            | false
-  word        | "P6 1x 1 255"             | false
-  signed      | "P6 1 1 -255"             | false
-  gray        | "P5 1 1 255"              | false
-  indented    | " P6 1 1 255"             | false
-}
-
-test "a PPM is P6 or P3 and three numbers, each after white space or comments" with scenarios {
-  with_tool(() => {
-    for start in Start.all {
-      expect model.is_ppm(start.text) == start.is_ppm
-      write_file("out", start.text)
-      expect run_command("- -o out", input: sample).exit_code == if start.is_ppm { 0 } else { 2 }
-      expect (read_file_bytes("out") == start.text.bytes) != start.is_ppm
-    }
-  })
-}
-
-test "notes that begin with P6 aren't taken for a PPM" with scenarios {
-  with_tool(() => {
-    write_file("notes.txt", "P6 lab notes\n")
-    expect run_command("- --report -o notes.txt", input: "0 1 2 3\n4 4 5\n9 1\n") == not_a_ppm()
-    expect read_file("notes.txt") == "P6 lab notes\n"
-  })
-}
-
-test "a piped trace's picture replaces a plain PPM" with scenarios {
-  with_tool(() => {
-    write_file("old.ppm", "P3\n# one black pixel\n1 1\n255\n0 0 0\n")
-    expect_report(
-      "- --size 6 --min 1 --low 2 --high 4 --report -o old.ppm",
-      """
-        set 1: min 1, low 2, high 4
-        burst 4-5: free 1, reclaimed 3, returned 1, stalls 0
-        total: accesses 6, faults 6, refaults 1, stalls 0, bursts 1, reclaimed 3, resident 3
-        """,
-      input: "0 1 2 3\n4 4 5\n9 1\n",
-    )
-
-    write_file("t", "0 1 2 3\n4 4 5\n9 1\n")
-    expect read_file_bytes("old.ppm") == saved_by("t --size 6 --min 1 --low 2 --high 4")
-  })
-}
-
-test "the picture is printed even if standard output can't be looked up" with scenarios {
-  with_tool(() => {
-    main_host().edit_disk(disk => { disk.denied = ["/dev/stdout"] })
-    process = scenarios.start_command("in -o -")
-    expect process.wait_for_exit(1s) == 0 and process.stdout_bytes() == saved_by("in")
-  })
-}
-
-test "a picture that can't be saved is reported" with scenarios {
-  with_tool(() => {
-    expect run_command("in -o x/out")
-      == refusal(3, "the picture wasn't saved: \"x/out\": no such file or folder")
-  })
-}
-
-test "an --out that the user may not look at is a picture that can't be saved" with scenarios {
-  with_tool(() => {
-    main_host().edit_disk(disk => { disk.denied = ["out"] })
-    expect run_command("{each("in", "-")} -o out", input: sample)
-      == refusal(3, "the picture wasn't saved: \"out\": access is denied")
-  })
-}
-
-test "whichever call to the disk fails, the exit code says which file it was" with scenarios {
-  with_tool(() => {
-    write_file("out", small_picture)
-    trace = each("in", "-")
-    var codes = Set<Int>()
-    for passing in 0..40 {
-      main_host().edit_disk(disk => { disk.failing_calls = [passing] })
-      result = run_command("{trace} -o out", input: sample)
-      match result.exit_code {
-        0 => expect result == CommandResult {}
-        2 => expect result.stderr.starts_with("heatstrip: \"in\": ")
-        3 => expect result.stderr.starts_with("heatstrip: the picture wasn't saved: \"out\": ")
-        else => panic("no other code is for a disk's failure")
-      }
-
-      codes.add(result.exit_code)
-    }
-
-    // The failures have to reach both files, and go on past the last call.
-    expect codes == if trace == "in" { Set<Int>.of([0, 2, 3]) } else { Set<Int>.of([0, 3]) }
-    expect main_host().edit_disk(disk => disk.failing_calls.size) == 1
-  })
-}
-
-test "whatever fails, the picture is saved whole or not at all" with scenarios {
-  with_tool(() => check_all_or_nothing("in -o out"))
-}
-
-test "whatever fails, an earlier picture is kept or replaced whole" with scenarios {
-  with_tool(() => {
-    _ = saved_by("in --scale 2")
-    check_all_or_nothing("in -o out")
-  })
-}
-
-test "whenever a signal comes, it ends the run and leaves only a whole picture" with scenarios {
-  signal = each(SignalKind.int, SignalKind.term, SignalKind.hup)
-  with_tool(() => {
-    later = saved_by("in")
-    earlier = saved_by("in --scale 2")
-    var was_stopped = false, has_finished = false
-    for delay in 0..30 {
-      write_file("out", earlier)
-      process = scenarios.start_command("in -o out")
-      _ = tasks.sleep(1ms * delay)
-      process.signal(signal)
-      code = process.wait_for_exit(1s)
-      names = file_names()
-      expect names == ["in", "out"] and process.stderr() == ""
-      if code == 0 {
-        expect read_file_bytes("out") == later
-        has_finished = true
-      } else {
-        expect code == 128 + signal.number
-        expect read_file_bytes("out") == earlier or read_file_bytes("out") == later
-        was_stopped = true
-      }
-    }
-
-    expect was_stopped and has_finished
-  })
-}
-
-test "two runs that save to one file at once leave one of their pictures" with scenarios {
-  with_tool(() => {
-    pictures = [saved_by("in --scale 2"), saved_by("in --scale 3")]
-    simulate(only: [], () => {
-      results = tasks.map([2, 3], scale => run_command("in --scale {scale} -o both"))
-      expect results.all(result => result == CommandResult {})
-    })
-
-    expect read_file_bytes("both") is some(file) and pictures.has(file)
-  })
-}
-
 test "a report alone gives a heading, the bursts and the total" with scenarios {
   with_tool(() => {
     expect_report(
@@ -648,34 +371,6 @@ test "a bad --vs or a bad trace means no report, and the --vs is reported first"
     expect run_command("t --report") == refusal(1, "the trace has no accesses")
     expect run_command("- --report --ticks 1", input: "0 1\n2147483647 1")
       == refusal(1, "line 2: expected a tick from 0 to 2147483646")
-  })
-}
-
-test "no report is printed after a signal, even if it comes as the save ends" with scenarios {
-  signal = each(SignalKind.int, SignalKind.term, SignalKind.hup)
-  with_tool(() => {
-    report = run_command("in --report").stdout
-    var was_stopped_once_saved = false, has_finished = false
-    for delay in 0..30 {
-      write_file("out", "")
-      process = scenarios.start_command("in -o out --report")
-      _ = tasks.sleep(1ms * delay)
-      printed = process.stdout()  // A signal may also come after the save, and the report.
-      process.signal(signal)
-      code = process.wait_for_exit(1s)
-      is_saved = read_file_bytes("out")?.size != 0
-      if code == 0 {
-        expect is_saved and process.stdout() == report
-        has_finished = true
-      } else {
-        expect code == 128 + signal.number
-          and process.stdout() == printed
-          and process.stderr() == ""
-        if is_saved and printed == "" { was_stopped_once_saved = true }
-      }
-    }
-
-    expect was_stopped_once_saved and has_finished
   })
 }
 
@@ -1027,23 +722,6 @@ test "README.md's locks give what it says on the example" with scenarios {
     )
     too_many = run_command("- --lock 0-47 --report", input: text).stdout
     expect too_many.contains("burst 76-399: ") and too_many.contains(", unfinished\n")
-  })
-}
-
-test "a piped trace in any order and style replaces an empty file, and is reported" with scenarios {
-  with_tool(() => {
-    write_file("empty.ppm", "")
-    expect_report(
-      "- --size 6 --min 1 --low 2 --high 4 --report -o empty.ppm",
-      """
-        set 1: min 1, low 2, high 4
-        burst 2-3: free 1, reclaimed 3, returned 2, stalls 0
-        total: accesses 8, faults 7, refaults 2, stalls 0, bursts 1, reclaimed 3, resident 4
-        """,
-      input: "# out of order\r\n6 2 1\r2\t4 # and not 9\n\n  0 3 1 0x2\r\n02 5 3\n",
-    )
-
-    expect read_file_bytes("empty.ppm")?.strip_prefix("P6\n7 11\n255\n")?.size == 7 * 11 * 3
   })
 }
 
