@@ -8,14 +8,14 @@ import ./traces { Trace }
 pub type Source = file(io.Stat) | stream
 
 // All that was read, before it's parsed.
-pub type Input { pub readonly source: Source, bytes: List<u8> }
+pub type Input { pub readonly source: Source, text: Text }
 
 pub type NoAccesses {}
 
 // Reads to the end of the file at `path`, or of standard input.
 pub fn read_whole(path: Path?) -> Input {
   (reader, source) = open(path)
-  Input { source, bytes: reader.read_all() }
+  Input { source, text: reader.read_all().utf8_lossy() }
 }
 
 fn open(path: Path?) -> (io.Reader, Source) {
@@ -29,9 +29,9 @@ fn open(path: Path?) -> (io.Reader, Source) {
   (file.into_reader(), if stat.kind is :file { :file(stat) } else { :stream })
 }
 
-// This takes the input, so that its bytes are freed before the replay.
+// This takes the input, so that its text is freed before the replay.
 pub fn Input.into_trace(take self, locks: [Lock]) -> Trace {
-  trace = parser.parse(@bytes.utf8_lossy(), locks)
+  trace = parser.parse(@text, locks)
   if trace.accesses.is_empty() { fail NoAccesses {} }
   trace
 }
