@@ -1,5 +1,5 @@
 // README.md's defaults and examples are the program's.
-import server/scenarios { run_command }
+import server/scenarios { run_command, write_file }
 import ./harness { saved_at, saved_by, with_tool }
 import ./locking { Lock }
 import ./model
@@ -68,12 +68,29 @@ test "as README.md says, wider watermarks give sooner and longer bursts, and few
   expect 2 * wide.sum(column => column.stalls) < usual.sum(column => column.stalls)
 }
 
+// Whether README.md shows this as the whole of what a command prints.
+fn is_shown(report: Str) -> Bool {
+  indented = report.lines().map(line => if line.is_empty() { "\n" } else { "    {line}\n" })
+  readme.contains("prints:\n\n{indented.join("")}\n")
+}
+
+test "README.md's first example runs as shown" with scenarios {
+  arguments = "examples/server.trace --report --scale 3 -o tmp/server.ppm"
+  expect readme.contains("    tmp/heatstrip {arguments}\n")
+  with_tool(() => {
+    write_file("examples/server.trace", example)
+    write_file("tmp/heatstrip", "")
+    result = run_command(arguments)
+    expect result.exit_code == 0 and is_shown(result.stdout)
+    expect saved_at("tmp/server.ppm").starts_with("P6\n1200 378\n")
+  })
+}
+
 test "README.md's comparison is what the example gives" with scenarios {
   with_tool(() => {
     report = run_command("- --vs 4,24,48 --report", input: example.utf8_lossy()).stdout
     expect report.contains("refaults 154, stalls 39") and report.contains("refaults 171, stalls 12")
-    indented = report.lines().map(line => if line.is_empty() { "\n" } else { "    {line}\n" })
-    expect readme.contains("prints:\n\n{indented.join("")}\n")
+    expect is_shown(report)
   })
 }
 
