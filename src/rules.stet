@@ -33,7 +33,7 @@ pub spec fn spares_pages(pages: [Page], free: Int, settings: Settings) -> Bool {
 }
 
 // Whether a page is in memory. The code has its own test, so that a slip there breaks a claim.
-pub spec fn is_resident(page: Page?) -> Bool { page is some(:evictable(_) | :locked) }
+pub spec fn is_resident(page: Page) -> Bool { page is :evictable(_) | :locked }
 
 pub spec fn resident_count(pages: [Page]) -> Int { pages.count(page => is_resident(page)) }
 
@@ -67,7 +67,8 @@ pub spec fn obeys_watermarks(was_awake: Bool, column: Column, settings: Settings
 
 // Whether a page would be in memory after a tick's accesses, if nothing were evicted.
 pub spec fn is_wanted(before: [Page], accesses: [Access], page: Int) -> Bool {
-  is_resident(before.get(page)) or any access in accesses { access.page == page }
+  (before.get(page) is some(was) and is_resident(was))
+    or any access in accesses { access.page == page }
 }
 
 pub spec fn wanted_count(before: [Page], accesses: [Access]) -> Int {
@@ -77,7 +78,7 @@ pub spec fn wanted_count(before: [Page], accesses: [Access]) -> Int {
 // The pages that were in memory at some point in a tick, and aren't at its end.
 pub spec fn lost_count(before: [Page], after: [Page], accesses: [Access]) -> Int {
   range_list(0, before.size).count(page => {
-    is_wanted(before, accesses, page) and not is_resident(after.get(page))
+    is_wanted(before, accesses, page) and not (after.get(page) is some(now) and is_resident(now))
   })
 }
 

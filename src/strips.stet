@@ -60,6 +60,7 @@ pub fn plain_replay(trace: Trace, settings: Settings, ticks: TickCount) -> Strip
     proof aging.keeps_recent_pages(zone.table)
   }
 
+  proof traces.stays_among_pages(trace, ticks)
   strip
 }
 

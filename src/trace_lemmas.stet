@@ -24,3 +24,10 @@ pub proof fn pages_in_front(trace: Trace, tick: Int) {
   prove trace.accesses.filter(access => access.tick < tick)
     == trace.accesses[..trace.accesses.partition_point(access => access.tick < tick)]
 }
+
+// An access's page is among those of every later tick.
+pub proof fn stays_among_pages(trace: Trace, ticks: Int) {
+  claim every access in trace.accesses {
+    every tick in access.tick..ticks { trace.pages_before(tick + 1).has(access.page) }
+  }
+}
